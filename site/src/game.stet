@@ -1,0 +1,162 @@
+// The rules of play: whose turn it is, what they may do, and who has won.
+import ./braid { Braid, Crossing, Row, Way, row_after }
+import ./fraction
+
+// A player is known by what they hope for.
+pub table Side | label: Str {
+  knot         | "Knot"
+  circle       | "Circle"
+}
+
+pub fn Side.other(self) -> Side {
+  if self == :knot { :circle } else { :knot }
+}
+
+// A turn decides the crossing at position `at`, and may also lock another.
+pub data Turn { at: Int, way: Way, lock: Int? = none }
+
+// A lock needs a crossing to decide now, one for the other player, and the one to keep.
+pub const fewest_for_lock = 3
+
+pub type Game {
+  pub readonly braid: Braid,
+  pub readonly mover: Side,
+  pub readonly mover_has_lock: Bool = true,
+  pub readonly waiter_has_lock: Bool = true,
+  // The crossing that the other player has just locked, which the mover must leave alone.
+  pub readonly locked: Int? = none,
+}
+  // The fraction test only speaks of a single loop.
+  claim @braid.is_one_loop()
+  // A lock is on an undecided crossing, and never leaves the mover without one to play.
+  claim if @locked is some(at) {
+    0 <= at < @braid.crossings.size and @braid.crossings[at].is_open() and @braid.open_count() >= 2
+  }
+
+// Returns none unless the board is a single loop.
+pub fn Game.start(board: Braid, first: Side) -> Game? {
+  claim (result is none) == (not board.is_one_loop())
+  claim if result is some(game) { game.braid == board and game.mover == first }
+
+  if not board.is_one_loop() { return none }
+  Game { braid: board, mover: first }
+}
+
+pub fn Game.is_over(self) -> Bool { @braid.open_count() == 0 }
+
+pub fn Game.has_lock(self, side: Side) -> Bool {
+  if side == @mover { @mover_has_lock } else { @waiter_has_lock }
+}
+
+// Whether the mover may decide this crossing.
+pub fn Game.is_free(self, at: Int) -> Bool {
+  0 <= at < @braid.crossings.size and @braid.crossings[at].is_open() and @locked != at
+}
+
+pub fn Game.can_lock(self) -> Bool { @mover_has_lock and @braid.open_count() >= fewest_for_lock }
+
+pub fn Game.allows(self, turn: Turn) -> Bool {
+  claim if result and turn.lock is not none { @has_lock(@mover) }
+
+  lock = turn.lock else return @is_free(turn.at)
+  @is_free(turn.at) and @can_lock() and @is_free(lock) and lock != turn.at
+}
+
+pub fn Game.after(self, turn: Turn) -> Game {
+  require @allows(turn)
+  claim result.mover == @mover.other()
+  claim result.braid.open_count() == @braid.open_count() - 1
+  claim result.braid.crossings[turn.at].way == turn.way
+
+  // Nobody's choice is ever changed, and a locked crossing is still there for its owner.
+  claim every at, crossing in @braid.crossings {
+    if not crossing.is_open() or @locked == at { result.braid.crossings[at] == crossing }
+  }
+
+  // Each player has one lock, and never gets it back.
+  claim result.has_lock(@mover) == (@has_lock(@mover) and turn.lock is none)
+  claim result.has_lock(@mover.other()) == @has_lock(@mover.other())
+  claim result.locked == turn.lock
+
+  var braid = @braid
+  braid.crossings[turn.at].way = turn.way
+  proof only_lanes_matter(braid.start.free_row(), @braid.crossings, braid.crossings)
+
+  Game {
+    braid,
+    mover: @mover.other(),
+    mover_has_lock: @waiter_has_lock,
+    waiter_has_lock: @mover_has_lock and turn.lock is none,
+    locked: turn.lock,
+  }
+}
+
+// Every turn that the rules allow, with those that keep the lock first.
+pub fn Game.turns(self) -> List<Turn> {
+  claim every turn in result { @allows(turn) }
+  claim every turn: Turn {
+    if @allows(turn) { result.has(turn) }
+  }
+
+  var turns = @turns_locking(none)
+  if @can_lock() {
+    for lock in 0..@braid.crossings.size {
+      invariant every turn: Turn {
+        if @allows(turn) and (turn.lock else -1) < lock { turns.has(turn) }
+      }
+
+      turns.append(@turns_locking(lock))
+    }
+  }
+
+  turns
+}
+
+fn Game.turns_locking(self, lock: Int?) -> List<Turn> {
+  claim every turn in result { @allows(turn) }
+  claim every turn: Turn {
+    if @allows(turn) and turn.lock == lock { result.has(turn) }
+  }
+
+  var turns = List<Turn>()
+  for at in 0..@braid.crossings.size {
+    invariant every turn: Turn {
+      if @allows(turn) and turn.lock == lock and turn.at < at { turns.has(turn) }
+    }
+
+    over = Turn { at, way: :over, lock }
+    if @allows(over) {
+      turns.push(over)
+      turns.push(Turn { ..over, way: :under })
+    }
+  }
+
+  turns
+}
+
+// The verdict comes from the fraction alone.
+pub fn Game.winner(self) -> Side? {
+  claim (result is none) == (not @is_over())
+  claim if @is_over() {
+    (result == Side.circle) == (fraction.determinant(@braid) == 1)
+  }
+
+  if not @is_over() { return none }
+  if fraction.is_knotted(@braid) { Side.knot } else { Side.circle }
+}
+
+proof fn only_lanes_matter(row: Row, before: [Crossing], after: [Crossing]) {
+  require before.size == after.size
+  require every at in 0..before.size { before[at].lane == after[at].lane }
+  claim row_after(row, before) == row_after(row, after)
+
+  if before.size > 0 {
+    only_lanes_matter(row, before[..before.size - 1], after[..after.size - 1])
+  }
+}
+
+// Whatever has been locked, a game that isn't over can go on.
+pub proof fn is_never_stuck(game: Game) {
+  require not game.is_over()
+  claim any at in 0..game.braid.crossings.size { game.allows(Turn { at, way: :over }) }
+}
