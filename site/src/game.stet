@@ -78,7 +78,7 @@ pub fn Game.after(self, turn: Turn) -> Game {
   claim result.has_lock(@mover.other()) == @has_lock(@mover.other())
   claim result.locked == turn.lock
 
-  var braid = @braid
+  var braid = copy @braid
   braid.crossings[turn.at].way = turn.way
   proof only_lanes_matter(braid.start.free_row(), @braid.crossings, braid.crossings)
 

@@ -1,0 +1,49 @@
+import ./braid { from_counts }
+
+fn start(counts: [Int], first: Side) -> Game {
+  Game.start(from_counts(counts).shadow(), first) else panic("it's one loop")
+}
+
+// Tries every reply to every turn of the page's, which is about to move.
+fn beats_every_defense(game: Game, skill: Skill, seed: Int) -> Bool {
+  if game.winner() is some(winner) { return winner == game.mover }
+  next = game.after(choose(game, skill, seed))
+  if next.winner() is some(winner) { return winner == game.mover }
+  next.turns().all(reply => beats_every_defense(next.after(reply), skill, seed))
+}
+
+test "from a won position, the page wins against every defense" {
+  expect beats_every_defense(start([2, 3], each(Side.knot, Side.circle)), :sharp, each(1, 2))
+}
+
+test "even the gentle page doesn't let a win slip at the end" (seed: Int) {
+  expect beats_every_defense(start([2, 2], :circle), :gentle, seed)
+}
+
+test "a page that's lost still plays by the rules" (seed: Int) {
+  game = start([3], :knot)
+  expect game.allows(choose(game, :sharp, seed))
+}
+
+test "early on, the sharp page takes the best odds and keeps its lock" (seed: Int) {
+  game = start([4, 1, 2, 2], :circle).after(Turn { at: 0, way: :over })
+  odds = odds_of_choices(game)
+  turn = choose(game, :sharp, seed)
+  expect turn.lock is none
+  expect odds.get((turn.at, turn.way)) == odds.values().max()
+}
+
+test "two of the eight ways to decide the trefoil's shadow are knots" {
+  var braid = from_counts([3]).shadow()
+  expect endings_won(edit braid, :knot) == 2
+  expect endings_won(edit braid, :circle) == 6
+  expect braid == from_counts([3]).shadow()
+}
+
+test "a hint says when it's too early, when all is lost, and what wins" {
+  expect hint(start([4, 1, 2, 2], :knot)) == :too_early
+  expect hint(start([3], :knot)) == :lost
+
+  game = start([3], :knot).after(Turn { at: 0, way: :under })
+  expect hint(game) == :play(Turn { at: 1, way: :over })
+}
