@@ -1,5 +1,8 @@
+import random
 import ./braid { from_counts }
+import ./deal
 import ./game { Side }
+import ./model
 
 fn start(counts: [Int], first: Side) -> Game {
   Game.start(from_counts(counts).shadow(), first) else panic("it's one loop")
@@ -21,4 +24,16 @@ test "a lock can win a game that would be lost without it" {
 test "the last crossing is given the way that wins" {
   game = start([3], :knot).after(Turn { at: 0, way: :under }).after(Turn { at: 1, way: :under })
   expect first_winning(game, game.turns()) == Turn { at: 2, way: :under }
+}
+
+test "it agrees with a model that only counts twists" (seed: Int, roll: u16, first: Side) {
+  var rng = random.new(seed)
+  var game = Game.start(deal.pick(:medium, none, roll), first) else panic("it's one loop")
+  while not game.is_over() {
+    // Most turns in the list use the lock, so it's often kept on purpose.
+    keeps_lock = rng.chance(0.7)
+    turns = game.turns().filter(turn => not keeps_lock or turn.lock is none)
+    game = game.after(turns[rng.below(turns.size)])
+    if game.braid.open_count() <= 5 { expect can_win(game) == model.mover_wins(game) }
+  }
 }

@@ -1,0 +1,50 @@
+// The boards that are dealt.
+import ./braid { Braid, from_counts }
+
+// The counts are odd, so whoever moves first also moves last.
+pub table BoardSize | crossings: Int {
+  small             | 7
+  medium            | 9
+  large             | 11
+}
+
+const longest_twist = 4
+const most_twists = 6
+
+// Every board of this size, with its crossings undecided.
+pub fn boards(size: BoardSize) -> List<Braid> {
+  claim every board in result { board.is_one_loop() }
+
+  splits(size.crossings, most_twists)
+    .filter(counts => is_worth_playing(counts))
+    .map(counts => from_counts(counts).shadow())
+    .filter(board => board.is_one_loop())
+}
+
+// Picks a board by a random number. It's never the one that was just played.
+pub fn pick(size: BoardSize, previous: Braid?, roll: Size) -> Braid {
+  claim result.is_one_loop()
+  claim previous != result
+
+  fresh = boards(size).filter(board => previous != board)
+  fresh[roll % fresh.size]
+}
+
+// A lone crossing at either end is really part of the twist beside it. And with no lone crossing
+// in between, there are boards on which Knot can't win even by moving first.
+fn is_worth_playing(counts: [Int]) -> Bool {
+  counts.first() != 1 and counts.last() != 1 and counts.has(1)
+}
+
+// Every way to share out the crossings among at most this many twists.
+fn splits(crossings: Int, twists: Int) -> List<List<Int>> {
+  if crossings == 0 { return [[]] }
+
+  var found = List<List<Int>>()
+  if twists == 0 { return found }
+  for first in 1..=min(longest_twist, crossings) {
+    for rest in splits(crossings - first, twists - 1) { found.push([first] + rest) }
+  }
+
+  found
+}

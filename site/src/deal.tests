@@ -1,0 +1,33 @@
+import ./fraction
+import ./game { Game, Side }
+import ./model
+
+fn lengths(board: Braid) -> List<Int> { board.twists().map(twist => twist.to - twist.from) }
+
+test "the small boards are the ones worked out by hand" {
+  expect boards(:small).map(board => lengths(board))
+    == [[2, 1, 1, 1, 2], [2, 1, 2, 2], [2, 2, 1, 2], [3, 1, 3]]
+}
+
+test "every board has the size that was asked for, and could go either way" {
+  size = each(BoardSize.small, BoardSize.medium, BoardSize.large)
+  for board in boards(size) {
+    expect board.crossings.size == size.crossings and board.open_count() == size.crossings
+    expect fraction.is_knotted(from_counts(lengths(board)))
+  }
+}
+
+test "a new board is never the last one again" (size: BoardSize, first: u16, second: u16) {
+  previous = pick(size, none, first)
+  expect pick(size, previous, second) != previous
+}
+
+test "on every board, whoever moves first can win" {
+  set_time_limit(120s)
+
+  size = each(BoardSize.small, BoardSize.medium, BoardSize.large)
+  first = each(Side.knot, Side.circle)
+  for board in boards(size) {
+    expect model.mover_wins(Game.start(board, first) else panic("it's one loop"))
+  }
+}
