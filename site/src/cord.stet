@@ -1,0 +1,90 @@
+// The whole cord as a closed line of points: a plait, its hairpins and the strand across the gap,
+// bent round a ring.
+import ./braid { Braid }
+import ./plait { Spot, ease, mix, pi }
+
+// Lengths are in the units of a drawing that's 1,000 wide, with the ring's center at 0, 0.
+pub data Ring { radius: F64, row_gap: F64, crossing_length: F64, thickness: F64 }
+
+// The height is still in rows.
+pub data Point { x: F64, y: F64, height: F64 }
+
+// The room that the two hairpins need between them, in crossings.
+const gap_crossings = 1.7
+
+const hairpin_samples = 12
+const gap_samples = 90
+
+// The ring on which a plait with this many crossings goes all the way round.
+pub fn ring_for(crossings: Int) -> Ring {
+  radius = 358.0
+  crossing_length = 2.0 * pi * radius / (F64(crossings) + gap_crossings)
+  Ring { radius, row_gap: 88.0, crossing_length, thickness: 30.0 }
+}
+
+// How many crossings would fit round the ring.
+pub fn Ring.girth(self) -> F64 { 2.0 * pi * @radius / @crossing_length }
+
+// The angle, clockwise from the top, of a place that's this far from the middle of the plait.
+pub fn Ring.angle(self, along: F64) -> F64 { along * @crossing_length / @radius }
+
+// Here `along` counts from the middle of the plait, which is at the top of the ring.
+pub fn Ring.place(self, spot: Spot) -> Point {
+  angle = @angle(spot.along)
+  distance = @radius + spot.across * @row_gap
+  Point { x: distance * angle.sin(), y: -distance * angle.cos(), height: spot.height }
+}
+
+// The same, for a spot that's counted from the start of this braid.
+pub fn Ring.place_in(self, braid: Braid, spot: Spot) -> Point {
+  @place(Spot { ..spot, along: spot.along - F64(braid.crossings.size) / 2.0 })
+}
+
+pub fn Point.distance(self, other: Point) -> F64 { (@x - other.x).hypot(@y - other.y) }
+
+pub fn Point.toward(self, other: Point, share: F64) -> Point {
+  Point {
+    x: mix(@x, other.x, share),
+    y: mix(@y, other.y, share),
+    height: mix(@height, other.height, share),
+  }
+}
+
+// Joins three legs into one loop, which begins at the bottom of the ring and sets off clockwise.
+pub fn join(ring: Ring, legs: [List<Spot>]) -> List<Spot> {
+  last = legs[0].size - 1
+  middle = legs[0][last].along / 2.0
+  reach = 0.7 * ring.row_gap / ring.crossing_length
+  bridge = across_gap(legs[2][last], Spot { ..legs[0][0], along: ring.girth() })
+
+  var spots =
+    bridge[gap_samples / 2..].map(spot => Spot { ..spot, along: spot.along - ring.girth() })
+  spots.extend(legs[0])
+  spots.extend(hairpin(legs[0][last], legs[1][last], reach))
+  spots.extend(legs[1].reversed())
+  spots.extend(hairpin(legs[1][0], legs[2][0], -reach))
+  spots.extend(legs[2])
+  spots.extend(bridge[..gap_samples / 2])
+  spots.map(spot => Spot { ..spot, along: spot.along - middle })
+}
+
+pub fn at_rest(ring: Ring, braid: Braid) -> List<Point> {
+  join(ring, plait.at_rest(braid)).map(spot => ring.place(spot))
+}
+
+// The points of a half turn, without its two ends.
+fn hairpin(from: Spot, to: Spot, reach: F64) -> List<Spot> {
+  List.filled_by(hairpin_samples, i => {
+    angle = pi * F64(i + 1) / F64(hairpin_samples + 1)
+    spot = from.toward(to, (1.0 - angle.cos()) / 2.0)
+    Spot { ..spot, along: spot.along + reach * angle.sin() }
+  })
+}
+
+// The strand keeps to its row beside each hairpin, and changes rows in between.
+fn across_gap(from: Spot, to: Spot) -> List<Spot> {
+  List.filled_by(gap_samples, i => {
+    share = F64(i + 1) / F64(gap_samples + 1)
+    Spot { ..from.toward(to, ease(share)), along: mix(from.along, to.along, share) }
+  })
+}

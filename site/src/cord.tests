@@ -1,0 +1,38 @@
+import ./braid { Way, from_counts }
+import ./deal { BoardSize }
+import ./fraction
+import ./survey
+
+fn decided(size: BoardSize, roll: Size, ways: [Way]) -> Braid {
+  var braid = deal.pick(size, none, roll)
+  for at in 0..braid.crossings.size { braid.crossings[at].way = ways[at] }
+  braid
+}
+
+test "the trefoil's cord has three crossings, and a determinant of 3" {
+  crossings = survey.crossings_in(at_rest(ring_for(7), from_counts([3])))
+  expect crossings.size == 3 and survey.determinant_of(crossings) == 3
+}
+
+test "the cord is the knot that the fraction says" (size: BoardSize, roll: u16, ways: [Way; 11]) {
+  braid = decided(size, roll, ways)
+  crossings = survey.crossings_in(at_rest(ring_for(size.crossings), braid))
+  expect crossings.size == size.crossings
+  expect survey.determinant_of(crossings) == fraction.of(braid).top.abs()
+}
+
+test "each meeting point is on a crossing, and the cord stays in the picture" (
+  size: BoardSize,
+  roll: u16,
+) {
+  braid = deal.pick(size, none, roll)
+  ring = ring_for(size.crossings)
+  points = at_rest(ring, braid)
+  crossings = survey.crossings_in(points)
+  for at in 0..size.crossings {
+    place = ring.place_in(braid, plait.meeting_point(braid, at))
+    expect crossings.count(crossing => crossing.place.distance(place) < 2.0) == 1
+  }
+
+  expect points.all(point => point.x.hypot(point.y) + ring.thickness < 500.0)
+}
