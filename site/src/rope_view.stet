@@ -1,0 +1,24 @@
+import ./cord { Point }
+import ./rope
+
+// This goes inside an <svg>.
+pub view Rope(points: List<Point>, thickness: F64, marked: List<Point> = []) {
+  live layers = rope.layers(points, thickness, marked: marked)
+
+  <g class="rope">
+    for layer in @layers {
+      <g>
+        <path class="shadow" d={layer.shadow} stroke-width={thickness * 2.1}/>
+        <path class="shadow" d={layer.shadow} stroke-width={thickness * 1.7}/>
+        <path class="shadow" d={layer.shadow} stroke-width={thickness * 1.35}/>
+        <path class="edge" d={layer.body} stroke-width={thickness}/>
+        <path class="body" d={layer.body} stroke-width={thickness * 0.76}/>
+        <path class="shine" d={layer.body} stroke-width={thickness * 0.36}/>
+        if not layer.marked.is_empty() {
+          <path class="marked" d={layer.marked} stroke-width={thickness}/>
+        }
+        <path class="grooves" d={layer.grooves} stroke-width={thickness * 0.07}/>
+      </g>
+    }
+  </g>
+}
