@@ -2,9 +2,73 @@
 
 @palette { color: #f2b53a; gray: cool }
 
+/* The cord is pale, so the table is always dark. */
 :root {
-  --table: #102b38;
+  color-scheme: dark;
+  --background: #0f2a37;
+  --card: #153646;
+  --popover: #153646;
+  --muted: #1a3f51;
+  --secondary: #1a3f51;
+  --accent: #21495c;
+  --border: #2b5669;
+  --input: #7397a7;
+  --foreground: #f4efe3;
+  --muted-foreground: #a9c2cc;
   --gold: #ffb62e;
+  --radius: 10px;
+  --font-size: 15px;
+  --font-heading: "Iowan Old Style", "Palatino Linotype", Palatino, Georgia, serif;
 }
 
-body { background: var(--table) }
+[data-side="knot"] { --side: #ff9478 }
+[data-side="circle"] { --side: #6fdad2 }
+:is(h1, h2)[data-side], h1 [data-side] { color: var(--side) }
+
+.page { max-width: 76rem; margin: 0 auto; padding: 0.9rem 1.5rem 3rem }
+
+.page > header { display: flex; align-items: center; gap: 0.5rem; margin-bottom: 0.75rem }
+
+h1 { margin: 0 auto 0 0; font-size: clamp(1.15rem, 4.6vw, 1.8rem); font-weight: 500 }
+
+main {
+  display: grid;
+  grid-template: "stage players" auto "stage panel" 1fr / minmax(0, 1fr) 24rem;
+  gap: 1rem 2.5rem;
+}
+
+.stage {
+  position: relative;
+  grid-area: stage;
+  place-self: start center;
+  width: min(100%, max(100dvh - 6rem, 22rem));
+  aspect-ratio: 1;
+  container-type: inline-size;
+  background: radial-gradient(closest-side, #1b4559, #163b4c 70%, transparent);
+  user-select: none;
+}
+
+.cord { display: block; width: 100%; height: 100%; overflow: visible }
+
+/* This fits inside the innermost strand. */
+.dial {
+  position: absolute;
+  inset: 30%;
+  display: flex;
+  flex-direction: column;
+  align-items: center;
+  justify-content: center;
+  gap: 1.4cqw;
+  font-size: max(2.6cqw, 12px);
+  line-height: 1.3;
+  text-align: center;
+  text-wrap: balance;
+}
+
+.dial h2 { margin: 0; font-size: 5.6cqw; font-weight: 500; line-height: 1.1 }
+.dial p { margin: 0 }
+
+@media (max-width: 56rem) {
+  .page { padding-inline: 0.6rem }
+  main { grid-template: "players" "stage" "panel" / minmax(0, 1fr); gap: 0.6rem }
+}

@@ -1,13 +1,24 @@
-import ./braid { from_counts }
-import ./cord
-import ./rope_view { Rope }
+import ./board_view { Board }
+import ./dial { Dial }
+import ./play
+import ./players { Players }
 
 view Page() {
-  ring = cord.ring_for(7)
-
-  <main>
-    <svg viewBox="-500 -500 1000 1000" role="img" aria-label="The cord">
-      <Rope points={cord.at_rest(ring, from_counts([3, 1, 3]))} thickness={ring.thickness}/>
-    </svg>
-  </main>
+  <div class="page">
+    <header>
+      <h1>
+        <span data-side="knot">"Knot"</span>
+        " or "
+        <span data-side="circle">"Plain Circle"</span>
+      </h1>
+      <button on.click={play.deal_again()}>"New game"</button>
+    </header>
+    <main>
+      <Players/>
+      <div class="stage">
+        <Board/>
+        <div class="dial" role="status"><Dial/></div>
+      </div>
+    </main>
+  </div>
 }

@@ -1,3 +1,64 @@
-import test_tabs { css, open_tab }
+import test_tabs { BrowserTab, css, open_tab }
+import ./steps { decide, decide_all, dial, lock, open_count }
 
-test "the page draws a cord" with test_tabs { expect open_tab("/").count(css(".rope .body")) == 5 }
+with test_tabs
+
+fn friends(board: Str) -> BrowserTab { open_tab("/?board={board}") }
+
+test "players take turns, and each is told what the other did" {
+  tab = friends("313")
+  expect open_count(tab) == 7 and dial(tab)[0] == "Knot’s turn"
+  decide(tab, 4, "Under")
+  expect dial(tab) == ["Circle’s turn", "Knot put crossing 4 under."]
+  expect open_count(tab) == 6 and tab.is_disabled("Crossing 4, under")
+}
+
+test "a crossing can be let go of, or swapped for another, before it's decided" {
+  tab = friends("313")
+  tab.click("Crossing 2")
+  tab.hover("Over")
+  tab.click("Crossing 2")
+  expect dial(tab)[0] == "Knot’s turn" and not tab.is_visible("Over")
+  tab.click("Crossing 2")
+  decide(tab, 5, "Over")
+  expect dial(tab)[1] == "Knot put crossing 5 over." and open_count(tab) == 6
+}
+
+test "a lock keeps a crossing from the other player for one turn, and can't be used twice" {
+  tab = friends("313")
+  lock(tab, 2)
+  decide(tab, 1, "Over")
+  expect dial(tab)[1] == "Knot put crossing 1 over, and locked crossing 2."
+  expect tab.is_disabled("Crossing 2, locked")
+  expect tab.texts(css(".players small")) == ["Lock used", "Lock unused"]
+
+  decide(tab, 7, "Over")
+  tab.click("Crossing 2")
+  expect tab.is_visible("Over") and not tab.is_visible("Lock it")
+}
+
+test "a lock can be moved or taken off until the turn is made" {
+  tab = friends("313")
+  lock(tab, 2)
+  lock(tab, 3)
+  tab.click("Crossing 3, locked")
+  expect not tab.is_visible("Over")
+  tab.click("Unlock")
+  tab.click("Over")
+  expect dial(tab)[1] == "Knot put crossing 3 over."
+  expect tab.texts(css(".players small")) == ["Lock unused", "Lock unused"]
+}
+
+test "there's no lock to offer with two crossings left" {
+  tab = friends("313")
+  decide_all(tab, "oooo")
+  tab.click("Crossing 5")
+  expect tab.is_visible("Lock it")
+  tab.click("Over")
+  tab.click("Crossing 6")
+  expect not tab.is_visible("Lock it")
+}
+
+test "a link to a board that isn't dealt gets an ordinary one" {
+  expect open_count(friends("4113")) == 9
+}

@@ -82,6 +82,13 @@ pub fn Braid.shadow(self) -> Braid {
   Braid { ..self, crossings: @crossings.map(crossing => Crossing { lane: crossing.lane }) }
 }
 
+// The braid as it would be with one crossing decided this way.
+pub fn Braid.supposing(self, at: Int, way: Way?) -> Braid {
+  var braid = copy self
+  braid.crossings[at].way = way
+  braid
+}
+
 // A run of crossings in one lane, from position `from` up to but not including `to`.
 pub data Twist { from: Int, to: Int }
 

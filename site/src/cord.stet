@@ -72,6 +72,16 @@ pub fn at_rest(ring: Ring, braid: Braid) -> List<Point> {
   join(ring, plait.at_rest(braid)).map(spot => ring.place(spot))
 }
 
+// The strand that a crossing's Way speaks of, from one side of the crossing to the other.
+pub fn deciding_strand(ring: Ring, braid: Braid, at: Int) -> List<Point> {
+  leg = plait.legs(braid).first_where(leg => leg.enters_middle(at)) else panic("no such crossing")
+  List.filled_by(25, i => ring.place_in(braid, leg.spot(braid, F64(at) + F64(i) / 24.0)))
+}
+
+pub fn crossing_place(ring: Ring, braid: Braid, at: Int) -> Point {
+  ring.place_in(braid, plait.meeting_point(braid, at))
+}
+
 // The points of a half turn, without its two ends.
 fn hairpin(from: Spot, to: Spot, reach: F64) -> List<Spot> {
   List.filled_by(hairpin_samples, i => {

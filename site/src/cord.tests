@@ -30,9 +30,20 @@ test "each meeting point is on a crossing, and the cord stays in the picture" (
   points = at_rest(ring, braid)
   crossings = survey.crossings_in(points)
   for at in 0..size.crossings {
-    place = ring.place_in(braid, plait.meeting_point(braid, at))
+    place = crossing_place(ring, braid, at)
     expect crossings.count(crossing => crossing.place.distance(place) < 2.0) == 1
   }
 
   expect points.all(point => point.x.hypot(point.y) + ring.thickness < 500.0)
+}
+
+test "the deciding strand passes the way that was chosen" (roll: u16, ways: [Way; 11]) {
+  braid = decided(:large, roll, ways)
+  ring = ring_for(11)
+  for at, way in ways {
+    place = crossing_place(ring, braid, at)
+    nearest = deciding_strand(ring, braid, at).min_by(p => p.distance(place).ordered_bits())
+    point = nearest else panic("a strand has points")
+    expect point.distance(place) < 6.0 and (point.height > 0.0) == (way == :over)
+  }
 }

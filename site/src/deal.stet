@@ -30,6 +30,22 @@ pub fn pick(size: BoardSize, previous: Braid?, roll: Size) -> Braid {
   fresh[roll % fresh.size]
 }
 
+// A board is named by the lengths of its twists, as in "313".
+pub fn code(board: Braid) -> Text {
+  board.twists().map(twist => "{twist.to - twist.from}").join("")
+}
+
+// A code that comes from a link can only name a board that might have been dealt.
+pub fn by_code(wanted: Str) -> Braid? {
+  claim if result is some(board) { board.is_one_loop() }
+
+  for size in BoardSize.all {
+    if boards(size).first_where(board => code(board) == wanted) is some(board) { return board }
+  }
+
+  none
+}
+
 // A lone crossing at either end is really part of the twist beside it. And with no lone crossing
 // in between, there are boards on which Knot can't win even by moving first.
 fn is_worth_playing(counts: [Int]) -> Bool {

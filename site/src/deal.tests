@@ -31,3 +31,8 @@ test "on every board, whoever moves first can win" {
     expect model.mover_wins(Game.start(board, first) else panic("it's one loop"))
   }
 }
+
+test "a code finds its board, and nothing that wouldn't be dealt" {
+  expect by_code("2122") == from_counts([2, 1, 2, 2]).shadow()
+  expect by_code(each("", "3", "4113", "223", "2122 ", "knot")) is none
+}

@@ -1,0 +1,63 @@
+// The cord while it's being played, with a peg on each undecided crossing.
+import icons { Icon }
+import ./braid { Braid }
+import ./cord { Ring }
+import ./deal
+import ./play
+import ./rope_view { Rope }
+
+pub view Board() {
+  live braid = play.game.braid
+  live ring = cord.ring_for(@braid.crossings.size)
+  live shown = if play.draft.selected is some(at) {
+    @braid.supposing(at, play.draft.preview)
+  } else {
+    @braid
+  }
+
+  <svg class="cord" viewBox="-500 -500 1000 1000" role="img" aria-label="The cord">
+    <MarkedRope ring={@ring} braid={@shown} marked={play.draft.selected}/>
+  </svg>
+  <div class="pegs" role="group" aria-label="Crossings" key={deal.code(@braid)}>
+    for at in 0..@braid.crossings.size {
+      <Peg ring={@ring} braid={@braid} at={at}/>
+    }
+  </div>
+}
+
+// The cord, with the deciding strand of one crossing in gold.
+pub view MarkedRope(ring: Ring, braid: Braid, marked: Int?) {
+  live strand = marked.map(at => cord.deciding_strand(ring, braid, at)) else []
+
+  <Rope points={cord.at_rest(ring, braid)} thickness={ring.thickness} marked={@strand}/>
+}
+
+view Peg(ring: Ring, braid: Braid, at: Int) {
+  live way = braid.crossings.get(at)?.way
+  live place = cord.crossing_place(ring, braid, at)
+  live is_selected = play.draft.selected == at
+  live lock_owner = play.lock_owner(at)
+  live state = if @way is some(way) {
+    ", {way.name}"
+  } else if @lock_owner is not none {
+    ", locked"
+  } else {
+    ""
+  }
+
+  <button
+    class="peg plain"
+    class.decided={@way is not none}
+    class.latest={play.round.last_turn?.at == at}
+    class.lifted={@is_selected and play.draft.preview is not none}
+    data-side={@lock_owner?.name}
+    style.left="{50.0 + @place.x / 10.0}%"
+    style.top="{50.0 + @place.y / 10.0}%"
+    aria-label="Crossing {at + 1}{@state}"
+    aria-pressed={@is_selected}
+    disabled={not play.is_players_turn or not play.game.is_free(at)}
+    on.click={play.select(at)}
+  >
+    if @lock_owner is none { "{at + 1}" } else { <Icon name={icons.lock}/> }
+  </button>
+}

@@ -1,0 +1,23 @@
+// Steps and questions that the page tests share.
+import test_tabs { BrowserTab, css }
+
+pub fn decide(tab: BrowserTab, crossing: Int, way: Str) {
+  tab.click("Crossing {crossing}")
+  tab.click(way)
+}
+
+pub fn lock(tab: BrowserTab, crossing: Int) {
+  tab.click("Crossing {crossing}")
+  tab.click("Lock it")
+}
+
+// Decides the crossings in order, from letters such as "oou".
+pub fn decide_all(tab: BrowserTab, ways: Str) {
+  for at, letter in ways.bytes {
+    decide(tab, at + 1, if letter == 'o' { "Over" } else { "Under" })
+  }
+}
+
+pub fn dial(tab: BrowserTab) -> List<Text> { tab.texts(css(".dial h2, .dial p")) }
+
+pub fn open_count(tab: BrowserTab) -> Int { tab.count(css(".peg:not(.decided)")) }
