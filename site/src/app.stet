@@ -1,9 +1,11 @@
 import ./board_view { Board }
 import ./dial { Dial }
-import ./play
+import ./new_game { NewGame }
 import ./players { Players }
 
 view Page() {
+  var is_choosing = false
+
   <div class="page">
     <header>
       <h1>
@@ -11,7 +13,7 @@ view Page() {
         " or "
         <span data-side="circle">"Plain Circle"</span>
       </h1>
-      <button on.click={play.deal_again()}>"New game"</button>
+      <button on.click={@is_choosing = true}>"New game"</button>
     </header>
     <main>
       <Players/>
@@ -20,5 +22,6 @@ view Page() {
         <div class="dial" role="status"><Dial/></div>
       </div>
     </main>
+    if @is_choosing { <NewGame on.close={@is_choosing = false}/> }
   </div>
 }

@@ -1,9 +1,7 @@
-import test_tabs { BrowserTab, css, open_tab }
-import ./steps { decide, decide_all, dial, lock, open_count }
+import test_tabs { css }
+import ./steps { decide, decide_all, dial, friends, lock, open_count }
 
 with test_tabs
-
-fn friends(board: Str) -> BrowserTab { open_tab("/?board={board}") }
 
 test "players take turns, and each is told what the other did" {
   tab = friends("313")

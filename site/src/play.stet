@@ -1,33 +1,65 @@
 // The game on the table, and the turn that's being put together.
 import router
+import storage
 import ./braid { Braid, Way }
 import ./deal
 import ./game { Game, Side, Turn }
+import ./opponent
+import ./setup { Setup }
 
-pub data Round { game: Game, last_turn: Turn? = none }
+// Long enough to see one's own turn land before the page answers it.
+const thinking_time = 900ms
+
+// A round has its own setup, so that a choice made in another tab can't change a game midway.
+pub data Round { setup: Setup, game: Game, last_turn: Turn? = none }
 
 // Nothing in a draft is part of the game until a way is chosen.
 pub data Draft { selected: Int? = none, lock: Int? = none, preview: Way? = none }
 
-pub var round = first_round()
+live saved_setup = storage.slot("setup", Setup {})
+
+pub var round = first_round(@saved_setup.value)
 pub var draft = Draft {}
 
 pub live game = @round.game
-pub live is_players_turn = not @game.is_over()
+pub live board = @game.braid.shadow()
+pub live is_pages_turn = not @game.is_over() and @round.setup.is_page(@game.mover)
+pub live is_players_turn = not @game.is_over() and not @is_pages_turn
 
-fn first_round() -> Round {
+fn first_round(setup: Setup) -> Round {
   linked = deal.by_code(router.query("board") else "")
-  round_on(linked else deal.pick(:medium, none, Random.below(1_000_000)), :knot)
+  round_on(linked else deal.pick(setup.size, none, roll()), setup)
 }
 
-fn round_on(board: Braid, first: Side) -> Round {
-  Round { game: Game.start(board, first) else panic("only single loops are dealt") }
+fn round_on(board: Braid, setup: Setup) -> Round {
+  opening = Game.start(board, setup.first_mover()) else panic("only single loops are dealt")
+  Round { setup, game: opening }
 }
 
-pub fn deal_again() {
-  board = deal.pick(:medium, @game.braid.shadow(), Random.below(1_000_000))
-  @round = round_on(board, :knot)
+fn roll() -> Size { Random.below(1_000_000) }
+
+pub fn deal_again(setup: Setup) { begin(deal.pick(setup.size, @board, roll()), setup) }
+
+fn begin(board: Braid, setup: Setup) {
+  @round = round_on(board, setup)
   @draft = Draft {}
+  @saved_setup.set(setup)
+}
+
+// The address names the board, so that it can be sent to someone.
+task name_board_in_address {
+  restart on @board
+
+  router.replace("?board={deal.code(@board)}")
+}
+
+task answer {
+  run while @is_pages_turn
+  restart on @round
+
+  await sleep(thinking_time)
+  skill = @round.setup.rival.skill else panic("a friend plays their own turns")
+  take_turn(opponent.choose(@game, skill, roll()))
 }
 
 // Selecting the crossing that's already selected lets go of it.
@@ -52,7 +84,7 @@ pub fn decide(way: Way) {
 }
 
 fn take_turn(turn: Turn) {
-  @round = Round { game: @game.after(turn), last_turn: turn }
+  @round = Round { ..@round, game: @game.after(turn), last_turn: turn }
   @draft = Draft {}
 }
 

@@ -13,7 +13,7 @@ view Player(side: Side) {
   live has_lock = play.game.has_lock(side)
 
   <li data-side={side.name} aria-current={not play.game.is_over() and play.game.mover == side}>
-    <strong>{side.label}</strong>
+    <strong>{play.round.setup.name_of(side)}</strong>
     <span>
       if side == :knot { "hoping for a knot" } else { "hoping for a circle" }
     </span>

@@ -1,5 +1,17 @@
 // Steps and questions that the page tests share.
-import test_tabs { BrowserTab, css }
+import test_tabs { BrowserTab, css, open_tab, role }
+
+// Opens a board, after pressing these buttons in the New game form.
+pub fn open_board(code: Str, choices: [Str]) -> BrowserTab {
+  tab = open_tab("/")
+  tab.click("New game")
+  for choice in choices { tab.click(role(:button, choice)) }
+  tab.click("Lay out the cord")
+  tab.visit("/?board={code}")
+  tab
+}
+
+pub fn friends(code: Str) -> BrowserTab { open_board(code, ["A friend"]) }
 
 pub fn decide(tab: BrowserTab, crossing: Int, way: Str) {
   tab.click("Crossing {crossing}")

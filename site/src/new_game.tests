@@ -1,0 +1,73 @@
+import test_tabs { css, open_tab, role, wait }
+import ./steps { decide, dial, friends, open_board, open_count }
+
+with test_tabs
+
+test "the page answers a turn, and the board is left alone while it thinks" {
+  tab = open_tab("/?board=313")
+  expect dial(tab)[0] == "Your turn"
+  decide(tab, 1, "Over")
+  expect dial(tab) == ["The page’s turn", "You put crossing 1 over."]
+  expect tab.count(css(".peg:enabled")) == 0
+  wait(1s)
+  expect dial(tab)[0] == "Your turn" and dial(tab)[1].starts_with("The page put crossing")
+  wait(10s)
+  expect open_count(tab) == 5 and tab.count(css(".peg:enabled")) == 5
+}
+
+test "the form's choices are played, and remembered" {
+  tab = open_tab("/")
+  tab.click("New game")
+  for choice in ["A plain circle", "11", "Your opponent"] { tab.click(role(:button, choice)) }
+  tab.click("Lay out the cord")
+  expect open_count(tab) == 11 and dial(tab) == ["The page’s turn"]
+  expect tab.texts(css(".players [data-side=circle] strong")) == ["You"]
+
+  address = tab.address()
+  tab.reload()
+  wait(1s)
+  expect open_count(tab) == 10 and tab.address() == address
+}
+
+test "closing the form leaves the game and the choices as they were" {
+  tab = friends("313")
+  decide(tab, 1, "Over")
+  tab.click("New game")
+  tab.click("Sharp")
+  tab.press("escape")
+  wait(2s)
+  expect dial(tab)[0] == "Circle’s turn" and open_count(tab) == 6
+  tab.click("New game")
+  expect tab.attribute("A friend", "aria-pressed") == "true"
+}
+
+test "a new game begun while the page is thinking gets no stray turn" {
+  tab = open_tab("/?board=313")
+  decide(tab, 1, "Over")
+  tab.click("New game")
+  tab.click("Lay out the cord")
+  wait(5s)
+  expect open_count(tab) == 9 and dial(tab)[0] == "Your turn"
+  expect not tab.address().ends_with("=313")
+}
+
+test "a choice in another tab doesn't change the game in this one" {
+  tab = open_tab("/?board=313")
+  _ = friends("2122")
+  decide(tab, 1, "Over")
+  wait(1s)
+  expect open_count(tab) == 5
+}
+
+test "the sharp page wins a small board that it starts, on either side" {
+  tab = open_board("2122", [each("A knot", "A plain circle"), "Sharp", "Your opponent"])
+  for _ in 0..3 {
+    wait(1s)
+    crossing = tab.texts(css(".peg:enabled"))[0]
+    tab.click("Crossing {crossing}")
+    tab.click("Over")
+  }
+
+  wait(30s)
+  expect tab.is_visible("The page wins")
+}
