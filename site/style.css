@@ -3,8 +3,7 @@
 @palette { color: #f2b53a; gray: cool }
 
 /* The cord is pale, so the table is always dark. */
-:root {
-  color-scheme: dark;
+:root.dark {
   --background: #0f2a37;
   --card: #153646;
   --popover: #153646;

@@ -54,7 +54,7 @@ pub fn Point.toward(self, other: Point, share: F64) -> Point {
 pub fn join(ring: Ring, legs: [List<Spot>]) -> List<Spot> {
   last = legs[0].size - 1
   middle = legs[0][last].along / 2.0
-  reach = 0.7 * ring.row_gap / ring.crossing_length
+  reach = 0.55 * ring.row_gap / ring.crossing_length
   bridge = across_gap(legs[2][last], Spot { ..legs[0][0], along: ring.girth() })
 
   var spots =
@@ -98,3 +98,26 @@ fn across_gap(from: Spot, to: Spot) -> List<Spot> {
     Spot { ..from.toward(to, ease(share)), along: mix(from.along, to.along, share) }
   })
 }
+
+// Walks round a loop, and drops a point every `step` or so. The count is always even.
+pub fn evenly_spaced(outline: [Point], step: F64) -> List<Point> {
+  lengths = List.filled_by(outline.size, i => outline[i].distance(wrapped(outline, i + 1)))
+  total = lengths.sum()
+  count = 2 * (total / step / 2.0).round().to_int_clamped(2, 10_000)
+
+  var points = List<Point>(), segment = 0, walked = 0.0
+  for i in 0..count {
+    goal = total * F64(i) / F64(count)
+    while walked + lengths[segment] <= goal {
+      walked += lengths[segment]
+      segment += 1
+    }
+
+    share = (goal - walked) / lengths[segment]
+    points.push(outline[segment].toward(wrapped(outline, segment + 1), share))
+  }
+
+  points
+}
+
+pub fn wrapped(points: [Point], i: Int) -> Point { points[i.floor_mod(points.size)] }

@@ -3,7 +3,7 @@
 // SVG has no depth, so the rope is cut into layers by height, which are painted from the bottom up.
 // That shows what's over what at any moment of a move, with no need to know where the crossings
 // are.
-import ./cord { Point }
+import ./cord { Point, evenly_spaced, wrapped }
 
 // Two strands that cross differ in height by more than this, so they never share a layer.
 pub const layer_depth = 0.3
@@ -56,28 +56,6 @@ fn runs(points: [Point]) -> List<Run> {
   found
 }
 
-// Walks round the loop, and drops a point every `step` or so. The count is even, since a groove
-// goes at every second point.
-fn evenly_spaced(outline: [Point], step: F64) -> List<Point> {
-  lengths = List.filled_by(outline.size, i => outline[i].distance(wrapped(outline, i + 1)))
-  total = lengths.sum()
-  count = 2 * (total / step / 2.0).round().to_int_clamped(2, 10_000)
-
-  var points = List<Point>(), segment = 0, walked = 0.0
-  for i in 0..count {
-    goal = total * F64(i) / F64(count)
-    while walked + lengths[segment] <= goal {
-      walked += lengths[segment]
-      segment += 1
-    }
-
-    share = (goal - walked) / lengths[segment]
-    points.push(outline[segment].toward(wrapped(outline, segment + 1), share))
-  }
-
-  points
-}
-
 // An S-shaped line that slants across the rope, where two of its plies meet.
 fn groove(points: [Point], i: Int, thickness: F64) -> Text {
   side = thickness * 0.47
@@ -101,7 +79,5 @@ fn halfway(points: [Point], i: Int) -> Text {
 fn stretch(labels: [Text], from: Int, to: Int) -> Text {
   List.filled_by(to - from + 1, i => labels[(from + i).floor_mod(labels.size)]).join(" ")
 }
-
-fn wrapped(points: [Point], i: Int) -> Point { points[i.floor_mod(points.size)] }
 
 pub fn label(x: F64, y: F64) -> Text { "{x.to_fixed(1)},{y.to_fixed(1)}" }

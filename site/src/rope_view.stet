@@ -8,9 +8,9 @@ pub view Rope(points: List<Point>, thickness: F64, marked: List<Point> = []) {
   <g class="rope">
     for layer in @layers {
       <g>
-        <path class="shadow" d={layer.shadow} stroke-width={thickness * 2.1}/>
-        <path class="shadow" d={layer.shadow} stroke-width={thickness * 1.7}/>
-        <path class="shadow" d={layer.shadow} stroke-width={thickness * 1.35}/>
+        <path class="shadow" d={layer.shadow} stroke-width={thickness * 1.8}/>
+        <path class="shadow" d={layer.shadow} stroke-width={thickness * 1.5}/>
+        <path class="shadow" d={layer.shadow} stroke-width={thickness * 1.25}/>
         <path class="edge" d={layer.body} stroke-width={thickness}/>
         <path class="body" d={layer.body} stroke-width={thickness * 0.76}/>
         <path class="shine" d={layer.body} stroke-width={thickness * 0.36}/>

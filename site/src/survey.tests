@@ -5,7 +5,11 @@ import ./cord { Point }
 // `over` and `under` are the positions of the two strands in the list of points.
 pub data Sighting { place: Point, over: F64, under: F64, clearance: F64 }
 
-pub fn crossings_in(points: [Point]) -> List<Sighting> {
+pub fn crossings_in(outline: [Point]) -> List<Sighting> {
+  // It looks from very slightly to one side. Two strands that only touch then show as no crossing
+  // or as two, and never as one.
+  points = outline.map(p => Point { ..p, x: p.x + 0.013 * p.height, y: p.y + 0.007 * p.height })
+
   var found = List<Sighting>()
   for i in 0..points.size {
     for j in i + 2..(if i == 0 { points.size - 1 } else { points.size }) {
