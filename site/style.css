@@ -47,6 +47,8 @@ main {
   user-select: none;
 }
 
+.panel { display: grid; grid-area: panel; align-content: start; gap: 1rem }
+
 .cord { display: block; width: 100%; height: 100%; overflow: visible }
 
 /* This fits inside the innermost strand. */

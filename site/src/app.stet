@@ -2,6 +2,9 @@ import ./board_view { Board }
 import ./dial { Dial }
 import ./new_game { NewGame }
 import ./players { Players }
+import ./playback
+import ./film_view { Caption, Controls, Picture }
+import ./play
 
 view Page() {
   var is_choosing = false
@@ -18,8 +21,13 @@ view Page() {
     <main>
       <Players/>
       <div class="stage">
-        <Board/>
-        <div class="dial" role="status"><Dial/></div>
+        if playback.reel is some(film) { <Picture film={film}/> } else { <Board/> }
+        <div class="dial" aria-live="polite">
+          if playback.reel is some(film) { <Caption film={film}/> } else { <Dial/> }
+        </div>
+      </div>
+      <div class="panel">
+        if play.game.is_over() { <Controls/> }
       </div>
     </main>
     if @is_choosing { <NewGame on.close={@is_choosing = false}/> }

@@ -7,8 +7,8 @@ import ./plait { Spot, ease, mix }
 import ./pull
 import ./tighten { Step, Tightening }
 
-// `focus` is where the crossings that are going are.
-pub data Frame { points: List<Point>, thickness: F64, focus: Point? = none }
+// `focus` is where crossings are coming out, and `glow` is how strongly to light that place.
+pub data Frame { points: List<Point>, thickness: F64, focus: Point? = none, glow: F64 = 0.0 }
 
 // `knot_poses` is empty if the cord is a plain circle.
 pub type Film { pub readonly tightening: Tightening, ring: Ring, knot_poses: List<List<Point>> }
@@ -55,6 +55,7 @@ fn during(step: Step, ring: Ring, progress: F64) -> Frame {
     points: cord.join(ring, motion.legs_during(step, progress)).map(spot => ring.place(spot)),
     thickness: ring.thickness,
     focus: ring.place_in(step.before, middle),
+    glow: 1.0 - ease((progress - 0.4) / 0.5),
   }
 }
 

@@ -68,6 +68,7 @@ test "the sharp page wins a small board that it starts, on either side" {
     tab.click("Over")
   }
 
-  wait(30s)
-  expect tab.is_visible("The page wins")
+  wait(1s)
+  tab.click("Skip")
+  expect tab.is_visible("The page wins.")
 }

@@ -40,6 +40,12 @@ fn roll() -> Size { Random.below(1_000_000) }
 
 pub fn deal_again(setup: Setup) { begin(deal.pick(setup.size, @board, roll()), setup) }
 
+pub fn replay() { begin(@board, @round.setup) }
+
+pub fn swap_sides() {
+  begin(@board, Setup { ..@round.setup, side: @round.setup.side.other() })
+}
+
 fn begin(board: Braid, setup: Setup) {
   @round = round_on(board, setup)
   @draft = Draft {}

@@ -1,6 +1,8 @@
 // The sentences that describe a game.
+import ./braid { Braid }
 import ./game { Side, Turn }
 import ./setup { Setup }
+import ./tighten { Move }
 
 fn is_you(setup: Setup, side: Side) -> Bool { setup.rival != :friend and side == setup.side }
 
@@ -16,4 +18,15 @@ pub fn turn_taken(who: Str, turn: Turn) -> Text {
   choice = "{who} put crossing {turn.at + 1} {turn.way.name}"
   lock = turn.lock else return "{choice}."
   "{choice}, and locked crossing {lock + 1}."
+}
+
+pub table move(move: Move) -> Str {
+  :unwind_start or :unwind_end => "A twist at the end just unwinds."
+  :cancel(_)                   => "An over and an under slide apart."
+  :turn_over(_)                => "Turning the end over makes two crossings into one."
+}
+
+pub fn ending(tight: Braid) -> Text {
+  if tighten.is_bare(tight) { return "Now shake it out…" }
+  "The last {tight.crossings.size} crossings won’t budge. Pull!"
 }

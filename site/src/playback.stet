@@ -1,0 +1,74 @@
+// Playing the film of a finished game. It only decides when the verdict is shown, and not what it
+// is.
+import ./film { Film }
+import ./play
+
+const pause_before = 1200ms
+const step_ms = 1500.0
+
+pub live reel: Film? = if play.game.is_over() { Film(play.game.braid) } else { none }
+pub live length = @reel?.length() else 1.0
+
+// The film runs from `time` toward `goal`, which may be behind it.
+pub var time = 0.0
+var goal = 0.0
+
+pub live is_moving = @time != @goal
+pub live is_at_end = @time == @length
+
+// This stays true once the end has been seen, even if the film is wound back.
+pub var is_revealed = false
+
+// The film starts by itself, unless someone has taken the controls by then.
+var is_untouched = true
+
+task start {
+  restart on play.game
+
+  (@time, @goal, @is_revealed, @is_untouched) = (0.0, 0.0, false, true)
+  if not play.game.is_over() { return }
+  await sleep(pause_before)
+  if @is_untouched { @goal = @length }
+}
+
+task run {
+  run while @is_moving
+
+  var last_frame = await Window.next_frame()
+  loop {
+    if Window.matches_media("(prefers-reduced-motion: reduce)") {
+      advance(1.0)
+      await sleep(pause_before)
+    } else {
+      // A hidden tab gets no frames, so the gap is limited.
+      now = await Window.next_frame()
+      advance(min(now - last_frame, 250.0) / step_ms)
+      last_frame = now
+    }
+  }
+}
+
+fn advance(distance: F64) {
+  @time = @goal.clamp(@time - distance, @time + distance)
+  if @is_at_end { @is_revealed = true }
+}
+
+fn head_for(moment: F64) {
+  @goal = moment.clamp(0.0, @length)
+  @is_untouched = false
+}
+
+pub fn jump_to(moment: F64) {
+  head_for(moment)
+  advance(@length)
+}
+
+pub fn play_or_pause() {
+  if @is_moving { return head_for(@time) }
+  if @is_at_end { @time = 0.0 }
+  head_for(@length)
+}
+
+pub fn step_forward() { head_for(@time.floor() + 1.0) }
+
+pub fn step_back() { head_for(@time.ceil() - 1.0) }

@@ -1,0 +1,99 @@
+import test_tabs { BrowserTab, css, wait }
+import ./steps { decide_all, dial, friends, open_count }
+
+with test_tabs
+
+// The counts are 3, 1 and -1, which makes -1 + 1/(1 + 1/3) = -1/4.
+fn finished_circle() -> BrowserTab {
+  tab = friends("313")
+  tab.set_frame_rate(5)
+  decide_all(tab, "ooooouu")
+  tab
+}
+
+fn picture(tab: BrowserTab) -> Text? { tab.attribute(css(".cord .rope g:first-child .body"), "d") }
+
+test "a knot is pulled tight before the winner is named" {
+  tab = friends("313")
+  tab.set_frame_rate(5)
+  decide_all(tab, "ooooooo")
+  expect dial(tab) == ["Step 1 of 1", "The last 7 crossings won’t budge. Pull!"]
+  wait(4s)
+  expect dial(tab) == ["A knot!", "Knot wins."]
+}
+
+test "a circle comes undone a step at a time" {
+  tab = finished_circle()
+  tab.click("Step back")
+  var captions = List<Text>()
+  while not tab.is_visible("Play again") {
+    captions.push(dial(tab)[1])
+    tab.click("Step forward")
+    wait(3s)
+  }
+
+  expect captions == [
+    "An over and an under slide apart.",
+    "Turning the end over makes two crossings into one.",
+    "A twist at the end just unwinds.",
+    "A twist at the end just unwinds.",
+    "A twist at the end just unwinds.",
+    "A twist at the end just unwinds.",
+    "Now shake it out…",
+  ]
+  expect dial(tab) == ["A plain circle!", "Circle wins."]
+}
+
+test "skipping, pausing and winding back don't change the verdict" {
+  tab = finished_circle()
+  start = picture(tab)
+  wait(2s)
+  tab.click("Pause")
+  paused = picture(tab)
+  wait(5s)
+  expect picture(tab) == paused and paused != start
+
+  tab.click("Skip")
+  expect dial(tab)[0] == "A plain circle!"
+  tab.type("How far it's tightened", "45")
+  expect dial(tab)[0] == "Step 3 of 7"
+  tab.click("Play")
+  wait(10s)
+  expect dial(tab)[0] == "A plain circle!"
+}
+
+test "playing from the end starts over" {
+  tab = finished_circle()
+  tab.click("Skip")
+  wait(5s)
+  tab.click("Play")
+  expect dial(tab)[0] == "Step 1 of 7"
+}
+
+test "with reduced motion, it goes by whole steps" {
+  tab = finished_circle()
+  tab.set_reduced_motion(true)
+  wait(2s)
+  expect tab.value("How far it's tightened") == "20"
+  wait(10s)
+  expect dial(tab)[0] == "A plain circle!"
+}
+
+test "a game begun in the middle of the film gets a film of its own" {
+  tab = finished_circle()
+  wait(5s)
+  tab.click("Same board")
+  expect open_count(tab) == 7 and dial(tab)[0] == "Knot’s turn"
+  decide_all(tab, "ooooooo")
+  expect dial(tab)[0] == "Step 1 of 1"
+}
+
+test "swapping sides keeps the board, and playing again deals another" {
+  tab = finished_circle()
+  tab.click("Swap sides")
+  expect dial(tab)[0] == "Circle’s turn" and tab.address().ends_with("=313")
+  decide_all(tab, "ooooooo")
+  tab.click("Skip")
+  tab.click("Play again")
+  expect open_count(tab) == 9
+}
