@@ -1,3 +1,4 @@
+import ./aids { Aids }
 import ./board_view { Board }
 import ./dial { Dial }
 import ./new_game { NewGame }
@@ -5,6 +6,7 @@ import ./players { Players }
 import ./playback
 import ./film_view { Caption, Controls, Picture }
 import ./play
+import ./working_view { Working }
 
 view Page() {
   var is_choosing = false
@@ -27,7 +29,8 @@ view Page() {
         </div>
       </div>
       <div class="panel">
-        if play.game.is_over() { <Controls/> }
+        if play.game.is_over() { <Controls/> } else { <Aids/> }
+        <Working/>
       </div>
     </main>
     if @is_choosing { <NewGame on.close={@is_choosing = false}/> }

@@ -1,4 +1,4 @@
-import test_tabs { css }
+import test_tabs { css, role }
 import ./steps { decide, decide_all, dial, friends, lock, open_count }
 
 with test_tabs
@@ -16,7 +16,7 @@ test "a crossing can be let go of, or swapped for another, before it's decided" 
   tab.click("Crossing 2")
   tab.hover("Over")
   tab.click("Crossing 2")
-  expect dial(tab)[0] == "Knot’s turn" and not tab.is_visible("Over")
+  expect dial(tab)[0] == "Knot’s turn" and not tab.is_visible(role(:button, "Over"))
   tab.click("Crossing 2")
   decide(tab, 5, "Over")
   expect dial(tab)[1] == "Knot put crossing 5 over." and open_count(tab) == 6
@@ -32,7 +32,7 @@ test "a lock keeps a crossing from the other player for one turn, and can't be u
 
   decide(tab, 7, "Over")
   tab.click("Crossing 2")
-  expect tab.is_visible("Over") and not tab.is_visible("Lock it")
+  expect tab.is_visible(role(:button, "Over")) and not tab.is_visible("Lock it")
 }
 
 test "a lock can be moved or taken off until the turn is made" {
@@ -40,7 +40,7 @@ test "a lock can be moved or taken off until the turn is made" {
   lock(tab, 2)
   lock(tab, 3)
   tab.click("Crossing 3, locked")
-  expect not tab.is_visible("Over")
+  expect not tab.is_visible(role(:button, "Over"))
   tab.click("Unlock")
   tab.click("Over")
   expect dial(tab)[1] == "Knot put crossing 3 over."

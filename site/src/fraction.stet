@@ -60,6 +60,7 @@ pub fn of(braid: Braid) -> Fraction {
   }
 
   (top, bottom) = if braid.end == :inner { (outer, inner) } else { (inner, outer) }
+  if bottom == 0 { return Fraction { top: top.abs(), bottom } }
   if bottom < 0 { Fraction { top: -top, bottom: -bottom } } else { Fraction { top, bottom } }
 }
 

@@ -1,10 +1,11 @@
 // The game on the table, and the turn that's being put together.
 import router
 import storage
+import extra/undo
 import ./braid { Braid, Way }
 import ./deal
 import ./game { Game, Side, Turn }
-import ./opponent
+import ./opponent { Hint }
 import ./setup { Setup }
 
 // Long enough to see one's own turn land before the page answers it.
@@ -20,11 +21,16 @@ live saved_setup = storage.slot("setup", Setup {})
 
 pub var round = first_round(@saved_setup.value)
 pub var draft = Draft {}
+pub var hint: Hint? = none
+
+// The round as it stood before each turn that a person took.
+var history = undo.History<Round>.new()
 
 pub live game = @round.game
 pub live board = @game.braid.shadow()
 pub live is_pages_turn = not @game.is_over() and @round.setup.is_page(@game.mover)
 pub live is_players_turn = not @game.is_over() and not @is_pages_turn
+pub live can_undo = not @game.is_over() and @history.can_undo()
 
 fn first_round(setup: Setup) -> Round {
   linked = deal.by_code(router.query("board") else "")
@@ -48,7 +54,8 @@ pub fn swap_sides() {
 
 fn begin(board: Braid, setup: Setup) {
   @round = round_on(board, setup)
-  @draft = Draft {}
+  @history.clear()
+  clear_draft()
   @saved_setup.set(setup)
 }
 
@@ -86,12 +93,29 @@ pub fn toggle_lock() {
 pub fn decide(way: Way) {
   at = @draft.selected else return
   turn = Turn { at, way, lock: @draft.lock }
-  if @game.allows(turn) { take_turn(turn) }
+  if not @game.allows(turn) { return }
+  @history.record(@round)
+  take_turn(turn)
 }
 
 fn take_turn(turn: Turn) {
   @round = Round { ..@round, game: @game.after(turn), last_turn: turn }
+  clear_draft()
+}
+
+fn clear_draft() {
   @draft = Draft {}
+  @hint = none
+}
+
+pub fn undo_turn() {
+  if not @can_undo { return }
+  @history.undo(edit @round)
+  clear_draft()
+}
+
+pub fn ask_for_hint() {
+  if @is_players_turn { @hint = opponent.hint(@game) }
 }
 
 // Whose lock is on this crossing, counting one that's only drafted.

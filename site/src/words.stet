@@ -1,6 +1,7 @@
 // The sentences that describe a game.
 import ./braid { Braid }
 import ./game { Side, Turn }
+import ./opponent { Hint, Skill }
 import ./setup { Setup }
 import ./tighten { Move }
 
@@ -18,6 +19,18 @@ pub fn turn_taken(who: Str, turn: Turn) -> Text {
   choice = "{who} put crossing {turn.at + 1} {turn.way.name}"
   lock = turn.lock else return "{choice}."
   "{choice}, and locked crossing {lock + 1}."
+}
+
+pub fn hint(hint: Hint) -> Text {
+  match hint {
+    :too_early =>
+      "It’s too early to be sure. Ask again with {Skill.sharp.foresight} crossings left."
+    :lost => "No choice wins against perfect play. Hope for a slip, or take a turn back."
+    :play(turn) => {
+      locking = turn.lock.map(lock => "lock crossing {lock + 1} and ") else ""
+      "To win, {locking}put crossing {turn.at + 1} {turn.way.name}."
+    }
+  }
 }
 
 pub table move(move: Move) -> Str {

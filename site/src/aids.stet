@@ -1,0 +1,20 @@
+// Help for the player whose turn it is.
+import icons { Icon }
+import ./play
+import ./words
+
+pub view Aids() {
+  <div class="aids">
+    <button disabled={not play.can_undo} on.click={play.undo_turn()}>
+      <Icon name={icons.undo_2}/>
+      "Take back"
+    </button>
+    <button disabled={not play.is_players_turn} on.click={play.ask_for_hint()}>
+      <Icon name={icons.lightbulb}/>
+      "Hint"
+    </button>
+    <p role="status">
+      if play.hint is some(hint) { {words.hint(hint)} }
+    </p>
+  </div>
+}

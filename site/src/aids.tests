@@ -1,0 +1,68 @@
+import test_tabs { BrowserTab, css, open_tab, wait }
+import ./steps { decide, decide_all, dial, friends, lock, open_board, open_count }
+
+with test_tabs
+
+test "taking back a turn gives back its lock too" {
+  tab = friends("313")
+  expect tab.is_disabled("Take back")
+  lock(tab, 2)
+  decide(tab, 1, "Over")
+  tab.click("Take back")
+  expect open_count(tab) == 7 and dial(tab)[0] == "Knot’s turn" and tab.is_disabled("Take back")
+  expect tab.texts(css(".players small")) == ["Lock unused", "Lock unused"]
+}
+
+test "against the page, it goes back to one's own turn, whether or not the page has answered" {
+  tab = open_tab("/?board=313")
+  decide(tab, 1, "Over")
+  wait(each(100ms, 2s))
+  tab.click("Take back")
+  wait(5s)
+  expect open_count(tab) == 7 and dial(tab)[0] == "Your turn"
+}
+
+test "nothing can be taken back from a finished game, or from the one before" {
+  tab = friends("313")
+  decide_all(tab, "ooooooo")
+  expect not tab.is_visible("Take back")
+  tab.click("Same board")
+  expect tab.is_disabled("Take back")
+}
+
+fn hint(tab: BrowserTab) -> Text {
+  tab.click("Hint")
+  tab.texts(css(".aids p"))[0]
+}
+
+test "a hint says when it's too early, and goes away with the turn" {
+  tab = open_tab("/")
+  expect hint(tab).starts_with("It’s too early to be sure.")
+  decide(tab, 1, "Over")
+  expect not tab.has_text(css(".aids"), "too early")
+}
+
+test "a hint says when there's no way to win" {
+  tab = friends("313")
+
+  // Only a count of -1 in the last twist makes a circle. Circle can put one more under, but then
+  // Knot puts the last one over.
+  decide_all(tab, "ooooo")
+  expect hint(tab).starts_with("No choice wins")
+  decide(tab, 6, "Under")
+  expect hint(tab) == "To win, put crossing 7 over."
+}
+
+test "following the hints beats the sharp page" {
+  tab = open_board("2122", [each("A knot", "A plain circle"), "Sharp"])
+  for _ in 0..4 {
+    numbers = hint(tab).words().list().filter_map(word => word.to_int())
+    way = if hint(tab).ends_with("over.") { "Over" } else { "Under" }
+    if numbers.size == 2 { lock(tab, numbers[0]) }
+    decide(tab, numbers[numbers.size - 1], way)
+    wait(1s)
+  }
+
+  tab.click("Skip")
+  expect tab.is_visible("You win.")
+}

@@ -1,0 +1,59 @@
+import ./fraction { signed }
+import ./play
+import ./playback
+import ./working { Line }
+
+pub view Working() {
+  live lines = working.lines(play.game.braid)
+  live top = fraction.of(play.game.braid).top
+
+  <section class="working" aria-labelledby="working">
+    <h2 id="working">"The fraction test"</h2>
+    <p class="muted">
+      "Over counts +1 and under −1. Each twist adds its count to the last fraction, turned upside "
+      "down."
+    </p>
+    <ol>
+      for i, line in @lines key i {
+        // The last line gives the verdict away, so it waits for the cord.
+        <TwistLine line={line} shows_sum={playback.is_revealed or i < @lines.size - 1}/>
+      }
+    </ol>
+    if playback.is_revealed and play.game.winner() is some(winner) {
+      <p class="conclusion" data-side={winner.name}>
+        if winner == :knot {
+          "The top is {signed(@top)}, not 1 or −1, so no pulling will undo it."
+        } else {
+          "The top is {signed(@top)}, so it’s a plain circle."
+        }
+      </p>
+    } else {
+      <p class="conclusion">"End with 1 or −1 on top, and it’s a plain circle."</p>
+    }
+  </section>
+}
+
+view TwistLine(line: Line, shows_sum: Bool) {
+  <li>
+    <span class="beads">
+      for at in line.twist.from..line.twist.to { <Bead at={at}/> }
+    </span>
+    if shows_sum and line.sum is some(sum) {
+      <span class="sum">{sum}</span>
+    } else if line.is_decided {
+      <span class="sum">"{signed(line.count)} + …"</span>
+    } else {
+      <span class="sum muted">"{signed(line.count)} so far"</span>
+    }
+  </li>
+}
+
+view Bead(at: Int) {
+  if play.game.braid.crossings.get(at)?.way is some(way) {
+    <span class="bead">
+      if way == :over { "+1" } else { "−1" }
+    </span>
+  } else {
+    <span class="bead open" class.selected={play.draft.selected == at}>"{at + 1}"</span>
+  }
+}
