@@ -24,6 +24,8 @@
 [data-side="circle"] { --side: #6fdad2 }
 :is(h1, h2)[data-side], h1 [data-side] { color: var(--side) }
 
+h2 { font-family: var(--font-heading) }
+
 .page { max-width: 76rem; margin: 0 auto; padding: 0.9rem 1.5rem 3rem }
 
 .page > header { display: flex; align-items: center; gap: 0.5rem; margin-bottom: 0.75rem }
@@ -64,8 +66,10 @@ main {
   line-height: 1.3;
   text-align: center;
   text-wrap: balance;
+  pointer-events: none;
 }
 
+.dial button { pointer-events: auto }
 .dial h2 { margin: 0; font-size: 5.6cqw; font-weight: 500; line-height: 1.1 }
 .dial p { margin: 0 }
 

@@ -1,4 +1,4 @@
-.focus { fill: rgb(255 182 46 / 0.3); filter: blur(28px) }
+.focus { fill: rgb(140 220 255 / 0.4); filter: blur(28px) }
 
 .caption { font: 500 max(3.5cqw, 14px) / 1.2 var(--font-heading) }
 

@@ -71,7 +71,7 @@ pub fn Leg.spot(self, braid: Braid, along: F64) -> Spot {
 
   sign = F64(braid.crossings[at].sign())
   lift = if @enters_middle(at) { sign } else { -sign }
-  Spot { along, across, height: 0.5 * lift * (pi * x).sin() }
+  Spot { along, across, height: 0.5 * lift * (pi * ease(x)).sin() }
 }
 
 // The places along a plait at which its legs are measured.
