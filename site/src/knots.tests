@@ -1,0 +1,44 @@
+import ./braid { Way }
+import ./deal { BoardSize }
+import ./tighten
+
+test "each knot has the determinant that the tables give it, and is told from the others" {
+  tops = Knot.all.map(knot => fraction.of(knot.braid()).top)
+  expect tops == [3, 5, 5, 7, 9, 11, 13, 7, 11, 13, 15, 17, 19, 21]
+  expect Knot.all.all(knot => identify(knot.braid()) == knot)
+}
+
+test "a knot is known in a mirror, backward, or in disguise" {
+  expect identify(from_counts([-3])) == Knot.trefoil
+  expect identify(from_counts([2, 1, 3])) == Knot.miller
+  expect identify(from_counts([2, -2])) == Knot.trefoil
+  expect identify(from_counts([2, 1, -1])) is none
+  expect identify(from_counts([4, 4])) is none
+}
+
+fn endings(board: Braid) -> List<Braid> {
+  List.filled_by(1 << board.crossings.size, bits => {
+    var ending = copy board
+    for at, edit crossing in ending.crossings { crossing.way = Way.all[(bits >> at) & 1] }
+    ending
+  })
+}
+
+test "every ending of every board is named as it tightens, and every knot can be tied" {
+  set_time_limit(120s)
+
+  var tied = Set<Knot>()
+  for board in BoardSize.all.flat_map(size => deal.boards(size)) {
+    for ending in endings(board) {
+      left = tighten.tighten(ending).tight.crossings.size
+      if identify(ending) is some(knot) {
+        expect left == knot.braid().crossings.size
+        tied.add(knot)
+      } else {
+        expect left <= 1 or left > 7
+      }
+    }
+  }
+
+  expect Knot.all.filter(knot => not tied.has(knot)) == []
+}
