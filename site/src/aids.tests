@@ -65,4 +65,5 @@ test "following the hints beats the sharp page" {
 
   tab.click("Skip")
   expect tab.is_visible("You win.")
+  expect tab.is_visible("Against the page: 1 won, 0 lost")
 }

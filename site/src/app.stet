@@ -1,5 +1,6 @@
 import ./aids { Aids }
 import ./board_view { Board }
+import ./cabinet { Cabinet }
 import ./dial { Dial }
 import ./new_game { NewGame }
 import ./players { Players }
@@ -33,6 +34,7 @@ view Page() {
         <Working/>
       </div>
     </main>
+    <Cabinet/>
     if @is_choosing { <NewGame on.close={@is_choosing = false}/> }
   </div>
 }

@@ -1,8 +1,10 @@
 // What's shown once every crossing is decided: the film, its captions and its controls.
 import icons { Icon }
+import ./braid { Braid }
 import ./film { Film }
 import ./play
 import ./playback
+import ./record
 import ./rope_view { Rope }
 import ./words
 
@@ -24,7 +26,7 @@ pub view Caption(film: Film) {
   live number = playback.time.floor().to_int_clamped() + 1
 
   if playback.is_at_end {
-    <Verdict/>
+    <Verdict tight={film.tightening.tight}/>
   } else {
     <p class="muted">"Step {@number} of {film.tightening.steps.size + 1}"</p>
     <p class="caption">
@@ -37,13 +39,16 @@ pub view Caption(film: Film) {
   }
 }
 
-view Verdict() {
+view Verdict(tight: Braid) {
   winner = play.game.winner() else return
 
   <h2 data-side={winner.name}>
     if winner == :knot { "A knot!" } else { "A plain circle!" }
   </h2>
   <p class="caption">"{words.victory(play.round.setup, winner)}."</p>
+  if winner == :knot {
+    <p class="muted">{words.knot(tight, record.earlier.tied)}</p>
+  }
   <button class="primary" on.click={play.deal_again(play.round.setup)}>"Play again"</button>
 }
 

@@ -1,5 +1,5 @@
 import test_tabs { css, open_tab, role, wait }
-import ./steps { decide, dial, friends, open_board, open_count }
+import ./steps { decide, dial, friends, open_board, open_count, play_out_carelessly }
 
 with test_tabs
 
@@ -61,14 +61,7 @@ test "a choice in another tab doesn't change the game in this one" {
 
 test "the sharp page wins a small board that it starts, on either side" {
   tab = open_board("2122", [each("A knot", "A plain circle"), "Sharp", "Your opponent"])
-  for _ in 0..3 {
-    wait(1s)
-    crossing = tab.texts(css(".peg:enabled"))[0]
-    tab.click("Crossing {crossing}")
-    tab.click("Over")
-  }
-
-  wait(1s)
+  play_out_carelessly(tab)
   tab.click("Skip")
   expect tab.is_visible("The page wins.")
 }

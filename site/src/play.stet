@@ -6,6 +6,7 @@ import ./braid { Braid, Way }
 import ./deal
 import ./game { Game, Side, Turn }
 import ./opponent { Hint }
+import ./record
 import ./setup { Setup }
 
 // Long enough to see one's own turn land before the page answers it.
@@ -101,6 +102,7 @@ pub fn decide(way: Way) {
 fn take_turn(turn: Turn) {
   @round = Round { ..@round, game: @game.after(turn), last_turn: turn }
   clear_draft()
+  if @game.is_over() { record.add_game(@round.setup, @game) }
 }
 
 fn clear_draft() {

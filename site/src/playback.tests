@@ -19,7 +19,7 @@ test "a knot is pulled tight before the winner is named" {
   decide_all(tab, "ooooooo")
   expect dial(tab) == ["Step 1 of 1", "The last 7 crossings won’t budge. Pull!"]
   wait(4s)
-  expect dial(tab) == ["A knot!", "Knot wins."]
+  expect dial(tab) == ["A knot!", "Knot wins.", "The endless knot, new to your cabinet"]
 }
 
 test "a circle comes undone a step at a time" {

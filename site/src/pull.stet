@@ -1,13 +1,13 @@
 // Pulls a knot snug, by treating the cord as a string of beads under tension that can't overlap.
 // This is only for the picture. Nothing is decided from it.
-import ./cord { Point }
+import ./braid { Braid }
+import ./cord { Point, Ring }
 import ./plait { ease, mix }
 
 // The cord is drawn thicker at the end, as if the viewer had leaned in.
 pub const final_thickness = 44.0
 pub const final_radius = 385.0
 
-const poses = 80
 const tugs_per_pose = 6
 const bead_spacing = 24.0
 
@@ -18,7 +18,7 @@ const neighbors = 5
 const height_scale = 70.0
 
 // The shapes that the cord goes through, from the one that it's given to a snug one.
-pub fn snug(start: [Point], thickness: F64) -> List<List<Point>> {
+pub fn snug(start: [Point], thickness: F64, poses: Int = 80) -> List<List<Point>> {
   var beads = cord.evenly_spaced(start, bead_spacing)
   var shapes: List<List<Point>> = [start]
   for pose in 1..=poses {
@@ -34,6 +34,12 @@ pub fn snug(start: [Point], thickness: F64) -> List<List<Point>> {
   }
 
   shapes
+}
+
+// Just the snug knot. It starts from a cord that has little slack, so it takes few tugs.
+pub fn portrait(braid: Braid) -> List<Point> {
+  ring = Ring { radius: final_radius, row_gap: 80.0, crossing_length: 100.0, thickness: 40.0 }
+  snug(cord.at_rest(ring, braid), ring.thickness, poses: 28).last() else panic("there are poses")
 }
 
 // Each bead is drawn toward its neighbors, and more gently toward the ring, its top and the table.

@@ -1,5 +1,5 @@
 // Steps and questions that the page tests share.
-import test_tabs { BrowserTab, css, open_tab, role }
+import test_tabs { BrowserTab, css, open_tab, role, wait }
 
 // Opens a board, after pressing these buttons in the New game form.
 pub fn open_board(code: Str, choices: [Str]) -> BrowserTab {
@@ -27,6 +27,16 @@ pub fn lock(tab: BrowserTab, crossing: Int) {
 pub fn decide_all(tab: BrowserTab, ways: Str) {
   for at, letter in ways.bytes {
     decide(tab, at + 1, if letter == 'o' { "Over" } else { "Under" })
+  }
+}
+
+// Answers each of the page's turns by putting the first free crossing over.
+pub fn play_out_carelessly(tab: BrowserTab) {
+  wait(1s)
+  while open_count(tab) > 0 {
+    tab.click("Crossing {tab.texts(css(".peg:enabled"))[0]}")
+    tab.click("Over")
+    wait(1s)
   }
 }
 

@@ -1,6 +1,7 @@
 // The sentences that describe a game.
 import ./braid { Braid }
 import ./game { Side, Turn }
+import ./knots { Knot }
 import ./opponent { Hint, Skill }
 import ./setup { Setup }
 import ./tighten { Move }
@@ -42,4 +43,13 @@ pub table move(move: Move) -> Str {
 pub fn ending(tight: Braid) -> Text {
   if tighten.is_bare(tight) { return "Now shake it out…" }
   "The last {tight.crossings.size} crossings won’t budge. Pull!"
+}
+
+pub fn knot(tight: Braid, tied_before: [Knot]) -> Text {
+  found = knots.identify(tight) else return "A knot of {tight.crossings.size} crossings"
+  if tied_before.has(found) {
+    "The {found.title()}"
+  } else {
+    "The {found.title()}, new to your cabinet"
+  }
 }

@@ -1,0 +1,63 @@
+import test_tabs { BrowserTab, css, open_tab }
+import ./steps { decide_all, dial, friends, open_board, play_out_carelessly }
+
+with test_tabs
+
+fn tied(tab: BrowserTab) -> List<Text> { tab.texts(css(".cabinet .tied p")) }
+
+test "a knot goes in the cabinet when it's been shown, and only once" {
+  tab = friends("313")
+  decide_all(tab, "ooooooo")
+  expect tied(tab) == []
+  tab.click("Skip")
+  expect tied(tab) == ["7₄ endless"]
+  expect dial(tab) == ["A knot!", "Knot wins.", "The endless knot, new to your cabinet"]
+
+  tab.click("Same board")
+  decide_all(tab, "uuuuuuu")
+  tab.click("Skip")
+  expect dial(tab)[2] == "The endless knot"
+  expect tab.texts(css(".cabinet header p")) == ["1 of the 14 simplest knots tied"]
+}
+
+test "leaving before the film ends loses nothing" {
+  tab = friends("313")
+
+  // The counts are 1, 1 and 1, which makes 3/2.
+  decide_all(tab, "oououoo")
+  tab.reload()
+  expect tied(tab) == ["3₁ trefoil"]
+}
+
+test "a knot that's too large for the cabinet is described by its crossings" {
+  tab = friends("23112")
+  decide_all(tab, "ooooooooo")
+  tab.click("Skip")
+  expect dial(tab)[2] == "A knot of 9 crossings" and tied(tab) == []
+}
+
+test "a game against the page is counted once, however often its film is played" {
+  tab = open_board("313", ["Sharp", "Your opponent"])
+  play_out_carelessly(tab)
+  expect tab.count(css(".tally")) == 0
+  tab.click("Skip")
+  tab.click("Play")
+  tab.click("Skip")
+  expect tab.texts(css(".tally")) == ["Against the page: 0 won, 1 lost"]
+}
+
+test "two tabs add to the same cabinet" {
+  (first, second) = (friends("313"), friends("2122"))
+  decide_all(first, "ooooooo")
+  decide_all(second, "ooooooo")
+  expect tied(open_tab("/")) == ["7₄ endless", "7₆"]
+}
+
+test "a damaged record doesn't stop the page" {
+  tab = friends("313")
+  tab.store(:local, "record", `{"tied":["granny"]}`)
+  tab.reload()
+  decide_all(tab, "ooooooo")
+  tab.click("Skip")
+  expect tied(tab) == ["7₄ endless"]
+}
