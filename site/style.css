@@ -30,7 +30,10 @@ h2 { font-family: var(--font-heading) }
 
 .page > header { display: flex; align-items: center; gap: 0.5rem; margin-bottom: 0.75rem }
 
-h1 { margin: 0 auto 0 0; font-size: clamp(1.15rem, 4.6vw, 1.8rem); font-weight: 500 }
+hgroup { display: flex; flex-wrap: wrap; align-items: baseline; gap: 0 1.2rem; margin: 0 auto 0 0 }
+hgroup p { margin: 0 }
+
+h1 { margin: 0; font-size: clamp(1.15rem, 4.6vw, 1.8rem); font-weight: 500 }
 
 main {
   display: grid;

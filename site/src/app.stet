@@ -1,40 +1,66 @@
+import icons { Icon }
+import widgets/shortcuts
 import ./aids { Aids }
 import ./board_view { Board }
 import ./cabinet { Cabinet }
 import ./dial { Dial }
-import ./new_game { NewGame }
-import ./players { Players }
-import ./playback
 import ./film_view { Caption, Controls, Picture }
+import ./help { Help }
+import ./keys
+import ./new_game { NewGame }
 import ./play
+import ./playback
+import ./players { Players }
 import ./working_view { Working }
 
-view Page() {
-  var is_choosing = false
+type Popup = help | new_game
 
-  <div class="page">
+view Page() {
+  var popup: Popup? = none
+  var listener = shortcuts.Listener()
+
+  <div
+    class="page"
+    on.keydown={if @listener.press(event, keys.available) is some(key) { keys.run(key) }}
+  >
     <header>
-      <h1>
-        <span data-side="knot">"Knot"</span>
-        " or "
-        <span data-side="circle">"Plain Circle"</span>
-      </h1>
-      <button on.click={@is_choosing = true}>"New game"</button>
+      <Title/>
+      <button class="ghost" aria-label="How to play" on.click={@popup = Popup.help}>
+        <Icon name={icons.circle_help}/>
+        <span class="wide-only">"How to play"</span>
+      </button>
+      <button on.click={@popup = Popup.new_game}>"New game"</button>
     </header>
     <main>
       <Players/>
-      <div class="stage">
-        if playback.reel is some(film) { <Picture film={film}/> } else { <Board/> }
-        <div class="dial" aria-live="polite">
-          if playback.reel is some(film) { <Caption film={film}/> } else { <Dial/> }
-        </div>
-      </div>
+      <Stage/>
       <div class="panel">
         if play.game.is_over() { <Controls/> } else { <Aids/> }
         <Working/>
       </div>
     </main>
     <Cabinet/>
-    if @is_choosing { <NewGame on.close={@is_choosing = false}/> }
+    if @popup == Popup.help { <Help on.close={@popup = none}/> }
+    if @popup == Popup.new_game { <NewGame on.close={@popup = none}/> }
+  </div>
+}
+
+view Title() {
+  <hgroup>
+    <h1>
+      <span data-side="knot">"Knot"</span>
+      " or "
+      <span data-side="circle">"Plain Circle"</span>
+    </h1>
+    <p class="muted wide-only">"Take turns at over and under. Then pull."</p>
+  </hgroup>
+}
+
+view Stage() {
+  <div class="stage">
+    if playback.reel is some(film) { <Picture film={film}/> } else { <Board/> }
+    <div class="dial" aria-live="polite">
+      if playback.reel is some(film) { <Caption film={film}/> } else { <Dial/> }
+    </div>
   </div>
 }

@@ -78,9 +78,21 @@ task answer {
 
 // Selecting the crossing that's already selected lets go of it.
 pub fn select(at: Int) {
-  if not @is_players_turn or not @game.is_free(at) { return }
-  @draft = Draft { selected: if @draft.selected == at { none } else { at }, lock: @draft.lock }
+  if @draft.selected == at { return let_go() }
+  if @is_players_turn and @game.is_free(at) { @draft = Draft { selected: at, lock: @draft.lock } }
 }
+
+// Selects the next free crossing clockwise if the direction is 1, or the other way if it's -1.
+pub fn select_neighbor(direction: Int) {
+  count = @game.braid.crossings.size
+  from = @draft.selected else (if direction > 0 { -1 } else { count })
+  for distance in 1..=count {
+    at = (from + direction * distance).floor_mod(count)
+    if @game.is_free(at) and @draft.selected != at { return select(at) }
+  }
+}
+
+pub fn let_go() { @draft = Draft { lock: @draft.lock } }
 
 pub fn preview(way: Way?) { @draft.preview = way }
 

@@ -1,0 +1,32 @@
+import widgets/dialog
+import widgets/shortcuts
+import ./keys
+
+pub view Help(on.close) {
+  <dialog.Dialog class="help" aria-labelledby="help" on.close={on.close()}>
+    <h2 id="help" tabindex="-1" autofocus>"How to play"</h2>
+    <p>
+      "The cord is one closed loop, and no crossing has been decided. One player hopes that it will "
+      "turn out knotted, and the other that it will fall open into a plain circle."
+    </p>
+    <ol>
+      <li>"On your turn, pick any numbered crossing, and send its gold strand over or under."</li>
+      <li>
+        "Once a game, you may first lock a different crossing. Your opponent can’t touch it, so "
+        "it’s still there on your next turn. That needs at least three crossings left."
+      </li>
+      <li>"When every crossing is decided, the cord is pulled tight to show who has won."</li>
+    </ol>
+    <h3>"Some advice"</h3>
+    <p>
+      "A twist is a run of crossings between the same two strands. An over and an under in one "
+      "twist cancel, and if the first or last twist cancels completely, the one beside it unwinds. "
+      "Crossings that all go the same way hold fast."
+    </p>
+    <details>
+      <summary>"Keys"</summary>
+      <shortcuts.Sheet commands={keys.commands}/>
+    </details>
+    <footer><button class="primary" on.click={on.close()}>"Back to the cord"</button></footer>
+  </dialog.Dialog>
+}

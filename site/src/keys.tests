@@ -1,0 +1,53 @@
+import test_tabs { BrowserTab, css, open_tab, role }
+import ./steps { decide_all, dial, friends, open_count }
+
+with test_tabs
+
+fn press_all(tab: BrowserTab, keys: Str) {
+  for key in keys.words() { tab.press(key) }
+}
+
+fn selected(tab: BrowserTab) -> List<Text> { tab.texts(css(".peg[aria-pressed=true]")) }
+
+test "a whole game can be played from the keyboard" {
+  tab = friends("313")
+  press_all(tab, "left l right o")
+  expect dial(tab)[1] == "Knot put crossing 1 over, and locked crossing 7."
+  press_all(tab, "right o right o right o right o right u right u s")
+  expect dial(tab) == ["A plain circle!", "Circle wins."]
+}
+
+test "the arrows go round the ring, past what's decided or locked" {
+  tab = friends("313")
+  press_all(tab, "left l right o left")
+  expect selected(tab) == ["6"]
+  tab.press("right")
+  expect selected(tab) == ["2"]
+  tab.press("escape")
+  expect selected(tab) == []
+}
+
+test "the last crossing stays selected when there's nowhere else to go" {
+  tab = friends("313")
+  decide_all(tab, "oooooo")
+  press_all(tab, "right right")
+  expect selected(tab) == ["7"]
+}
+
+test "keys do nothing without a crossing, on one's own lock, or on the page's turn" {
+  tab = open_tab("/?board=313")
+  press_all(tab, "o u l z s right l right o")
+  expect open_count(tab) == 7
+  press_all(tab, "right o right o h")
+  expect open_count(tab) == 6 and dial(tab)[0] == "The page’s turn"
+}
+
+test "keys pressed in the rules don't reach the board" {
+  tab = friends("313")
+  tab.click("Crossing 1")
+  tab.click("How to play")
+  expect tab.is_visible(role(:dialog))
+  tab.press("o")
+  tab.click("Back to the cord")
+  expect open_count(tab) == 7 and selected(tab) == ["1"]
+}
