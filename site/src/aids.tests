@@ -53,6 +53,14 @@ test "a hint says when there's no way to win" {
   expect hint(tab) == "To win, put crossing 7 over."
 }
 
+test "a hint takes off a lock that hasn't been played, which might spoil it" {
+  tab = friends("313")
+  lock(tab, 2)
+  expect tab.is_visible("Crossing 2, locked")
+  tab.click("Hint")
+  expect tab.is_enabled("Crossing 2")
+}
+
 test "following the hints beats the sharp page" {
   tab = open_board("2122", [each("A knot", "A plain circle"), "Sharp"])
   for _ in 0..4 {

@@ -15,7 +15,7 @@ pub view Picture(film: Film) {
   live frame = film.frame(playback.time)
 
   <svg class="cord" viewBox="-500 -500 1000 1000" role="img" aria-label="The cord, tightening">
-    if @frame.focus is some(focus) {
+    if not playback.is_waiting and @frame.focus is some(focus) {
       <circle class="focus" cx={focus.x} cy={focus.y} r="150" opacity={@frame.glow}/>
     }
     <Rope points={@frame.points} thickness={@frame.thickness}/>
@@ -25,7 +25,10 @@ pub view Picture(film: Film) {
 pub view Caption(film: Film) {
   live number = playback.time.floor().to_int_clamped() + 1
 
-  if playback.is_at_end {
+  if playback.is_waiting and play.round.last_turn is some(turn) {
+    <h2>"Now pull…"</h2>
+    <p>{words.turn_taken(play.round.setup.name_of(play.game.mover.other()), turn)}</p>
+  } else if playback.is_at_end {
     <Verdict tight={film.tightening.tight}/>
   } else {
     <p class="muted">"Step {@number} of {film.tightening.steps.size + 1}"</p>

@@ -128,8 +128,11 @@ pub fn undo_turn() {
   clear_draft()
 }
 
+// A hint is for a whole turn, so a lock that's only drafted is taken off.
 pub fn ask_for_hint() {
-  if @is_players_turn { @hint = opponent.hint(@game) }
+  if not @is_players_turn { return }
+  @draft.lock = none
+  @hint = opponent.hint(@game)
 }
 
 // Whose lock is on this crossing, counting one that's only drafted.

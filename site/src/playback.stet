@@ -3,7 +3,8 @@
 import ./film { Film }
 import ./play
 
-const pause_before = 1200ms
+// Time to see how the last crossing went, and to see each step when nothing is to move.
+const pause = 1600ms
 const step_ms = 1500.0
 
 pub live reel: Film? = if play.game.is_over() { Film(play.game.braid) } else { none }
@@ -20,15 +21,15 @@ pub live is_at_end = @time == @length
 pub var is_revealed = false
 
 // The film starts by itself, unless someone has taken the controls by then.
-var is_untouched = true
+pub var is_waiting = true
 
 task start {
   restart on play.game
 
-  (@time, @goal, @is_revealed, @is_untouched) = (0.0, 0.0, false, true)
+  (@time, @goal, @is_revealed, @is_waiting) = (0.0, 0.0, false, true)
   if not play.game.is_over() { return }
-  await sleep(pause_before)
-  if @is_untouched { @goal = @length }
+  await sleep(pause)
+  if @is_waiting { head_for(@length) }
 }
 
 task run {
@@ -38,7 +39,7 @@ task run {
   loop {
     if Window.matches_media("(prefers-reduced-motion: reduce)") {
       advance(1.0)
-      await sleep(pause_before)
+      await sleep(pause)
     } else {
       // A hidden tab gets no frames, so the gap is limited.
       now = await Window.next_frame()
@@ -55,7 +56,7 @@ fn advance(distance: F64) {
 
 fn head_for(moment: F64) {
   @goal = moment.clamp(0.0, @length)
-  @is_untouched = false
+  @is_waiting = false
 }
 
 pub fn jump_to(moment: F64) {

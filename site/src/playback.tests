@@ -17,6 +17,8 @@ test "a knot is pulled tight before the winner is named" {
   tab = friends("313")
   tab.set_frame_rate(5)
   decide_all(tab, "ooooooo")
+  expect dial(tab) == ["Now pull…", "Knot put crossing 7 over."]
+  wait(2s)
   expect dial(tab) == ["Step 1 of 1", "The last 7 crossings won’t budge. Pull!"]
   wait(4s)
   expect dial(tab) == ["A knot!", "Knot wins.", "The endless knot, new to your cabinet"]
@@ -47,7 +49,7 @@ test "a circle comes undone a step at a time" {
 test "skipping, pausing and winding back don't change the verdict" {
   tab = finished_circle()
   start = picture(tab)
-  wait(2s)
+  wait(3s)
   tab.click("Pause")
   paused = picture(tab)
   wait(5s)
@@ -75,7 +77,7 @@ test "with reduced motion, it goes by whole steps" {
   tab.set_reduced_motion(true)
   wait(2s)
   expect tab.value("How far it's tightened") == "20"
-  wait(10s)
+  wait(12s)
   expect dial(tab)[0] == "A plain circle!"
 }
 
@@ -85,6 +87,8 @@ test "a game begun in the middle of the film gets a film of its own" {
   tab.click("Same board")
   expect open_count(tab) == 7 and dial(tab)[0] == "Knot’s turn"
   decide_all(tab, "ooooooo")
+  expect dial(tab)[0] == "Now pull…"
+  wait(2s)
   expect dial(tab)[0] == "Step 1 of 1"
 }
 

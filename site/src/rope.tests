@@ -5,15 +5,8 @@ import ./survey
 // The layers that pass close to this place, from the bottom up.
 fn levels_near(found: [Layer], place: Point) -> List<Int> {
   found
-    .filter(layer => points_in(layer.shadow).any(point => point.distance(place) < 5.0))
+    .filter(layer => survey.points_in(layer.shadow).any(point => point.distance(place) < 5.0))
     .map(layer => layer.level)
-}
-
-fn points_in(path: Str) -> List<Point> {
-  path.replace("M", " ").words().list().filter_map(word => {
-    (x, y) = word.cut(',')
-    Point { x: try x.to_float(), y: try (try y).to_float(), height: 0.0 }
-  })
 }
 
 test "at each crossing, the two strands are in different layers" {

@@ -71,3 +71,11 @@ fn size_of_determinant(take rows: List<List<Int>>) -> Int {
 
   divisor.abs()
 }
+
+// The points of an SVG path that has only straight lines.
+pub fn points_in(path: Str) -> List<Point> {
+  path.replace("M", " ").words().list().filter_map(word => {
+    (x, y) = word.cut(',')
+    Point { x: try x.to_float(), y: try (try y).to_float(), height: 0.0 }
+  })
+}
