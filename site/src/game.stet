@@ -37,6 +37,7 @@ pub type Game {
 pub fn Game.start(board: Braid, first: Side) -> Game? {
   claim (result is none) == (not board.is_one_loop())
   claim if result is some(game) { game.braid == board and game.mover == first }
+  claim if result is some(game) { game.has_lock(:knot) and game.has_lock(:circle) }
 
   if not board.is_one_loop() { return none }
   Game { braid: board, mover: first }
@@ -72,6 +73,11 @@ pub fn Game.after(self, turn: Turn) -> Game {
   claim every at, crossing in @braid.crossings {
     if not crossing.is_open() or @locked == at { result.braid.crossings[at] == crossing }
   }
+
+  // The cord keeps its shape.
+  claim result.braid.start == @braid.start and result.braid.end == @braid.end
+  claim result.braid.crossings.size == @braid.crossings.size
+  claim every at, crossing in @braid.crossings { result.braid.crossings[at].lane == crossing.lane }
 
   // Each player has one lock, and never gets it back.
   claim result.has_lock(@mover) == (@has_lock(@mover) and turn.lock is none)

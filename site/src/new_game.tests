@@ -1,5 +1,5 @@
 import test_tabs { css, open_tab, role, wait }
-import ./steps { decide, dial, friends, open_board, open_count, play_out_carelessly }
+import ./steps { decide, dial, friends, lock, open_board, open_count, play_out_carelessly }
 
 with test_tabs
 
@@ -64,4 +64,15 @@ test "the sharp page wins a small board that it starts, on either side" {
   play_out_carelessly(tab)
   tab.click("Skip")
   expect tab.is_visible("The page wins.")
+}
+
+test "a smaller board can replace a large one while a crossing is selected and another locked" {
+  tab = friends("211214")
+  lock(tab, 10)
+  tab.click("Crossing 11")
+  tab.click("New game")
+  tab.click(role(:button, "7"))
+  tab.click("Lay out the cord")
+  expect open_count(tab) == 7 and tab.count(css(".peg[data-side]")) == 0
+  expect dial(tab)[0] == "Knot’s turn"
 }

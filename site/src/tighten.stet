@@ -26,9 +26,11 @@ pub fn tighten(braid: Braid) -> Tightening {
   claim determinant(result.tight) == determinant(braid)
   claim is_bare(result.tight) == (determinant(braid) == 1)
   claim is_tight(result.tight)
+  claim terminates
 
   var steps = List<Step>(), now = copy braid
   while next_move(now) is some(move) {
+    decreases now.crossings.size
     invariant now.is_decided() and determinant(now) == determinant(braid)
 
     steps.push(Step { before: now, move })
