@@ -31,6 +31,8 @@ pub fn tighten(braid: Braid) -> Tightening {
   var steps = List<Step>(), now = copy braid
   while next_move(now) is some(move) {
     decreases now.crossings.size
+
+    // No move changes which knot this is, as far as the fraction's top can tell.
     invariant now.is_decided() and determinant(now) == determinant(braid)
 
     steps.push(Step { before: now, move })
@@ -126,6 +128,8 @@ fn turn_over(braid: Braid, at: Int) -> Braid {
 
   spec start = at_hairpin(braid.start)
   proof plaits_in_parts(start, braid.crossings[..at + 2], tail)
+
+  // The old head and the new one end with their weights swapped, and the two tails keep them so.
   proof plaits_in_parts(start, head, turned)
   proof turning_swaps_weights(
     plaited(start, braid.crossings[..at + 2]),
