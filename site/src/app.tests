@@ -8,6 +8,7 @@ test "players take turns, and each is told what the other did" {
   expect open_count(tab) == 7 and dial(tab)[0] == "Knot’s turn"
   decide(tab, 4, "Under")
   expect dial(tab) == ["Circle’s turn", "Knot put crossing 4 under."]
+  expect tab.texts(css(".players [aria-current=true] strong")) == ["Circle"]
   expect open_count(tab) == 6 and tab.is_disabled("Crossing 4, under")
 }
 
@@ -28,6 +29,7 @@ test "a lock keeps a crossing from the other player for one turn, and can't be u
   decide(tab, 1, "Over")
   expect dial(tab)[1] == "Knot put crossing 1 over, and locked crossing 2."
   expect tab.is_disabled("Crossing 2, locked")
+  expect tab.attribute("Crossing 2, locked", "data-side") == "knot"
   expect tab.texts(css(".players small")) == ["Lock used", "Lock unused"]
 
   decide(tab, 7, "Over")

@@ -29,6 +29,14 @@ test "the form's choices are played, and remembered" {
   expect open_count(tab) == 10 and tab.address() == address
 }
 
+test "the form says how well each opponent plays" {
+  tab = open_tab("/")
+  tab.click("New game")
+  expect tab.is_visible("The page guesses at first, and makes no mistakes in the last 4 crossings.")
+  tab.click("Sharp")
+  expect tab.has_text(role(:dialog), "plays the odds at first, and makes no mistakes in the last 7")
+}
+
 test "closing the form leaves the game and the choices as they were" {
   tab = friends("313")
   decide(tab, 1, "Over")

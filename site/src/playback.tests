@@ -1,5 +1,6 @@
 import test_tabs { BrowserTab, css, wait }
 import ./steps { decide_all, dial, friends, open_count }
+import ./survey
 
 with test_tabs
 
@@ -62,6 +63,13 @@ test "skipping, pausing and winding back don't change the verdict" {
   tab.click("Play")
   wait(10s)
   expect dial(tab)[0] == "A plain circle!"
+}
+
+test "what's on the table at the end is a round circle" {
+  tab = finished_circle()
+  tab.click("Skip")
+  points = survey.points_in(picture(tab) else "")
+  expect points.size > 100 and points.all(point => point.x.hypot(point.y).is_near(358.0, 1.0))
 }
 
 test "playing from the end starts over" {
