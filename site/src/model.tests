@@ -1,6 +1,7 @@
 // A second account of the game, which shares no rules with the page. It only counts what's in each
 // twist, so it's quick enough to solve whole boards.
-import ./game { Game }
+import ./braid { Braid }
+import ./game { Game, Side }
 
 data Position {
   counts: List<Int>,
@@ -8,6 +9,10 @@ data Position {
   wants_knot: Bool,
   locks: (Bool, Bool),
   locked_twist: Int?,
+}
+
+pub fn opening(board: Braid, first: Side) -> Game {
+  Game.start(board, first) else panic("it's one loop")
 }
 
 pub fn mover_wins(game: Game) -> Bool {

@@ -4,16 +4,14 @@ import storage
 import extra/undo
 import ./braid { Braid, Way }
 import ./deal
-import ./game { Game, Side, Turn }
+import ./game { Side, Turn }
 import ./opponent { Hint }
 import ./record
+import ./round { Round }
 import ./setup { Setup }
 
 // Long enough to see one's own turn land before the page answers it.
 const thinking_time = 900ms
-
-// A round has its own setup, so that a choice made in another tab can't change a game midway.
-pub data Round { setup: Setup, game: Game, last_turn: Turn? = none }
 
 // Nothing in a draft is part of the game until a way is chosen.
 pub data Draft { selected: Int? = none, lock: Int? = none, preview: Way? = none }
@@ -29,18 +27,13 @@ var history = undo.History<Round>.new()
 
 pub live game = @round.game
 pub live board = @game.braid.shadow()
-pub live is_pages_turn = not @game.is_over() and @round.setup.is_page(@game.mover)
-pub live is_players_turn = not @game.is_over() and not @is_pages_turn
+pub live is_pages_turn = @round.is_pages_turn()
+pub live is_players_turn = @round.is_players_turn()
 pub live can_undo = not @game.is_over() and @history.can_undo()
 
 fn first_round(setup: Setup) -> Round {
   linked = deal.by_code(router.query("board") else "")
-  round_on(linked else deal.pick(setup.size, none, roll()), setup)
-}
-
-fn round_on(board: Braid, setup: Setup) -> Round {
-  opening = Game.start(board, setup.first_mover()) else panic("only single loops are dealt")
-  Round { setup, game: opening }
+  Round(linked else deal.pick(setup.size, none, roll()), setup)
 }
 
 fn roll() -> Size { Random.below(1_000_000) }
@@ -54,7 +47,7 @@ pub fn swap_sides() {
 }
 
 fn begin(board: Braid, setup: Setup) {
-  @round = round_on(board, setup)
+  @round = Round(board, setup)
   @history.clear()
   clear_draft()
   @saved_setup.set(setup)
@@ -72,8 +65,7 @@ task answer {
   restart on @round
 
   await sleep(thinking_time)
-  skill = @round.setup.rival.skill else panic("a friend plays their own turns")
-  take_turn(opponent.choose(@game, skill, roll()))
+  move_on(@round.answered(roll()))
 }
 
 // Selecting the crossing that's already selected lets go of it.
@@ -106,13 +98,14 @@ pub fn toggle_lock() {
 pub fn decide(way: Way) {
   at = @draft.selected else return
   turn = Turn { at, way, lock: @draft.lock }
-  if not @game.allows(turn) { return }
-  @history.record(@round)
-  take_turn(turn)
+  before = @round
+  if before.is_pages_turn() or not before.game.allows(turn) { return }
+  @history.record(before)
+  move_on(before.after(turn))
 }
 
-fn take_turn(turn: Turn) {
-  @round = Round { ..@round, game: @game.after(turn), last_turn: turn }
+fn move_on(next: Round) {
+  @round = next
   clear_draft()
   if @game.is_over() { record.add_game(@round.setup, @game) }
 }

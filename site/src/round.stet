@@ -1,0 +1,69 @@
+// One game between two particular players. Only this file can move a round on, so what's claimed
+// here holds for every turn that the page plays, whichever handler or task asks for it.
+import ./braid { Braid }
+import ./game { Game, Turn }
+import ./opponent
+import ./setup { Rival, Setup }
+import ./solver
+
+// A round has its own setup, so that a choice made in another tab can't change a game midway.
+pub type Round {
+  pub readonly setup: Setup,
+  pub readonly game: Game,
+  pub readonly last_turn: Turn? = none,
+}
+
+pub fn Round.new(board: Braid, setup: Setup) -> Round {
+  claim result.setup == setup and result.game.braid == board and result.last_turn is none
+  claim (result.game.mover == setup.side) == (setup.starter == :you)
+
+  game = Game.start(board, setup.first_mover()) else panic("only single loops are dealt")
+  Round { setup, game }
+}
+
+pub fn Round.is_pages_turn(self) -> Bool {
+  claim result == (not @game.is_over() and @setup.rival != :friend and @game.mover != @setup.side)
+
+  not @game.is_over() and @setup.is_page(@game.mover)
+}
+
+pub fn Round.is_players_turn(self) -> Bool { not @game.is_over() and not @is_pages_turn() }
+
+// The round after a person's turn. Nobody can take the page's turn for it.
+pub fn Round.after(self, turn: Turn) -> Round {
+  proved require not @is_pages_turn()
+  require @game.allows(turn)
+  claim result.last_turn == turn and is_one_turn_on(self, result)
+
+  @moved_on(turn)
+}
+
+// The round after the page's own turn. The seed settles which of several good turns that is.
+pub fn Round.answered(self, seed: Int) -> Round {
+  require @is_pages_turn()
+  claim is_one_turn_on(self, result)
+
+  // If the page could force a win, it still can, whatever the reply.
+  claim if are_few(@game.braid.open_count(), @setup.rival) and solver.is_won(@game) {
+    not solver.is_won(result.game)
+  }
+
+  skill = @setup.rival.skill else panic("a friend plays their own turns")
+  @moved_on(opponent.choose(@game, skill, seed))
+}
+
+fn Round.moved_on(self, turn: Turn) -> Round {
+  Round { ..self, game: @game.after(turn), last_turn: turn }
+}
+
+// The same players have got one legal turn further, and that's the turn that's reported.
+pub spec fn is_one_turn_on(before: Round, after: Round) -> Bool {
+  turn = after.last_turn else return false
+  after.setup == before.setup and before.game.allows(turn) and after.game == before.game.after(turn)
+}
+
+// What players are promised. The numbers are written out, so that a slip in the tables of rivals
+// and skills can't change the promise along with the play.
+pub spec fn are_few(undecided: Int, rival: Rival) -> Bool {
+  undecided <= (if rival == :sharp { 7 } else { 4 })
+}

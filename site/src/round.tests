@@ -1,0 +1,92 @@
+// Whole games against the page. Each of its turns is read off the screen, and judged by the model.
+import random
+import test_tabs { BrowserTab, wait }
+import ./deal
+import ./game { Side }
+import ./model
+import ./steps { dial, open_board }
+
+with test_tabs
+
+// Reads a sentence such as "The page put crossing 3 over, and locked crossing 5."
+fn reported_turn(tab: BrowserTab) -> Turn {
+  sentence = dial(tab)[1]
+  numbers = sentence.replace(".", "").words().list().filter_map(word => word.to_int())
+  Turn {
+    at: numbers[0] - 1,
+    way: if sentence.contains("over") { :over } else { :under },
+    lock: numbers.get(1).map(number => number - 1),
+  }
+}
+
+fn enter(tab: BrowserTab, turn: Turn) {
+  if turn.lock is some(at) { steps.lock(tab, at + 1) }
+  steps.decide(tab, turn.at + 1, turn.way.label)
+}
+
+// A turn of the page's, from a position that it could win.
+data Chance { undecided: Int, is_taken: Bool, needed_lock: Bool }
+
+// Plays a few games at random against the page, and lists the chances that it had.
+fn chances_given(code: Str, rival: Str, side: Side, starter: Str, games: Int) -> List<Chance> {
+  tab = open_board(code, [rival, if side == :knot { "A knot" } else { "A plain circle" }, starter])
+  board = deal.by_code(code) else panic("no such board")
+  var rng = random.new(1), chances = List<Chance>()
+  for _ in 0..games {
+    var game = model.opening(board, if starter == "You" { side } else { side.other() })
+    while not game.is_over() {
+      if game.mover == side {
+        keeps_lock = rng.chance(0.7)
+        turns = game.turns().filter(turn => not keeps_lock or turn.lock is none)
+        turn = turns[rng.below(turns.size)]
+        enter(tab, turn)
+        game = game.after(turn)
+      } else {
+        wait(1s)
+        next = game.after(reported_turn(tab))
+        if model.mover_wins(game) { chances.push(judged(game, next)) }
+        game = next
+      }
+    }
+
+    tab.click("Skip")
+    expect dial(tab)[1]
+      == if model.mover_wins(game) == (game.mover == side) { "You win." } else { "The page wins." }
+
+    tab.click("Same board")
+  }
+
+  chances
+}
+
+fn judged(before: Game, after: Game) -> Chance {
+  plain_turns = before.turns().filter(turn => turn.lock is none)
+  Chance {
+    undecided: before.braid.open_count(),
+    is_taken: not model.mover_wins(after),
+    needed_lock: plain_turns.all(turn => model.mover_wins(before.after(turn))),
+  }
+}
+
+test "with seven crossings left, Sharp takes every win, even one that needs its lock" {
+  set_time_limit(120s)
+
+  chances = chances_given("2122", "Sharp", :circle, "Your opponent", 3)
+    + chances_given("21132", "Sharp", :knot, "Your opponent", 3)
+    + chances_given("21132", "Sharp", :circle, "Your opponent", 3)
+  late = chances.filter(chance => chance.undecided <= 7)
+  expect late.all(chance => chance.is_taken)
+  expect late.any(chance => chance.undecided == 7) and late.any(chance => chance.needed_lock)
+}
+
+test "Gentle takes every win with four crossings left, and lets some go before that" {
+  set_time_limit(120s)
+
+  chances = chances_given("2122", "Gentle", :circle, "You", 8)
+    + chances_given("313", "Gentle", :knot, "You", 4)
+    + chances_given("2122", "Gentle", :circle, "Your opponent", 4)
+  late = chances.filter(chance => chance.undecided <= 4)
+  expect late.all(chance => chance.is_taken)
+  expect late.any(chance => chance.undecided == 4) and late.any(chance => chance.needed_lock)
+  expect chances.any(chance => not chance.is_taken)
+}
