@@ -67,8 +67,15 @@ pub fn Braid.is_one_loop(self) -> Bool {
 // Builds nested twists from their counts, each in the other lane from the one before. A count of
 // -2 is two crossings that both go under. The hairpins are placed so that neither end just unwinds.
 pub fn from_counts(counts: [Int]) -> Braid {
+  claim if counts.all(count => count > 0) { result.crossings.size == counts.sum() }
+  claim if counts.all(count => 1 <= count <= 4) { has_short_twists(result.crossings) }
+
   var crossings = List<Crossing>(), lane = Lane.outer
   for count in counts {
+    invariant if counts.all(length => 1 <= length <= 4) {
+      has_short_twists(crossings) and crossings.last()?.lane != lane
+    }
+
     way = if count > 0 { Way.over } else { Way.under }
     crossings.extend(List.filled(count.abs(), Crossing { lane, way }))
     lane = lane.other()
@@ -77,9 +84,27 @@ pub fn from_counts(counts: [Int]) -> Braid {
   Braid { start: :inner, crossings, end: lane }
 }
 
+// No five crossings in a row are in the same lane.
+pub spec fn has_short_twists(crossings: [Crossing]) -> Bool {
+  every at in 4..crossings.size {
+    lane = crossings[at].lane
+    crossings[at - 1].lane != lane
+      or crossings[at - 2].lane != lane
+      or crossings[at - 3].lane != lane
+      or crossings[at - 4].lane != lane
+  }
+}
+
 // The same shape, with every crossing undecided.
 pub fn Braid.shadow(self) -> Braid {
   Braid { ..self, crossings: @crossings.map(crossing => Crossing { lane: crossing.lane }) }
+}
+
+pub spec fn Braid.has_shape_of(self, other: Braid) -> Bool {
+  @start == other.start
+    and @end == other.end
+    and @crossings.size == other.crossings.size
+    and every at, crossing in @crossings { crossing.lane == other.crossings[at].lane }
 }
 
 // The braid as it would be with one crossing decided this way.

@@ -1,5 +1,5 @@
 // The boards that are dealt.
-import ./braid { Braid, from_counts }
+import ./braid { Braid, from_counts, has_short_twists }
 
 // The counts are odd, so whoever moves first also moves last.
 pub table BoardSize | crossings: Int {
@@ -11,9 +11,20 @@ pub table BoardSize | crossings: Int {
 const longest_twist = 4
 const most_twists = 6
 
+// What players are promised of a board. The numbers are written out, so that a slip in the
+// constants can't change the promise along with the boards.
+pub spec fn is_as_promised(board: Braid) -> Bool {
+  board.is_one_loop()
+    and board.crossings.size is 7 | 9 | 11
+    and board.crossings.all(crossing => crossing.is_open())
+    and has_short_twists(board.crossings)
+}
+
 // Every board of this size, with its crossings undecided.
 pub fn boards(size: BoardSize) -> List<Braid> {
-  claim every board in result { board.is_one_loop() }
+  claim every board in result {
+    is_as_promised(board) and board.crossings.size == size.crossings
+  }
 
   splits(size.crossings, most_twists)
     .filter(counts => is_worth_playing(counts))
@@ -23,7 +34,7 @@ pub fn boards(size: BoardSize) -> List<Braid> {
 
 // Picks a board by a random number. It's never the one that was just played.
 pub fn pick(size: BoardSize, previous: Braid?, roll: Size) -> Braid {
-  claim result.is_one_loop()
+  claim is_as_promised(result) and result.crossings.size == size.crossings
   claim previous != result
 
   fresh = boards(size).filter(board => previous != board)
@@ -37,7 +48,7 @@ pub fn code(board: Braid) -> Text {
 
 // A code that comes from a link can only name a board that might have been dealt.
 pub fn by_code(wanted: Str) -> Braid? {
-  claim if result is some(board) { board.is_one_loop() }
+  claim if result is some(board) { is_as_promised(board) and code(board) == wanted }
 
   for size in BoardSize.all {
     if boards(size).first_where(board => code(board) == wanted) is some(board) { return board }
@@ -54,6 +65,10 @@ fn is_worth_playing(counts: [Int]) -> Bool {
 
 // Every way to share out the crossings among at most this many twists.
 fn splits(crossings: Int, twists: Int) -> List<List<Int>> {
+  claim every counts in result {
+    counts.sum() == crossings and counts.all(count => 1 <= count <= longest_twist)
+  }
+
   if crossings == 0 { return [[]] }
 
   var found = List<List<Int>>()

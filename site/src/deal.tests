@@ -36,3 +36,19 @@ test "a code finds its board, and nothing that wouldn't be dealt" {
   expect by_code("2122") == from_counts([2, 1, 2, 2]).shadow()
   expect by_code(each("", "3", "4113", "223", "2122 ", "knot")) is none
 }
+
+test "twists have one to four crossings, and every board can be linked to" {
+  every_board = BoardSize.all.flat_map(size => boards(size))
+  found = Set.of(every_board.flat_map(board => lengths(board)))
+  expect found.size == 4 and [1, 2, 3, 4].all(length => found.has(length))
+  expect every_board.all(board => by_code(code(board)) == board)
+
+  // These would be dealt, but for their twists of five.
+  expect by_code(each("513", "315", "5123")) is none
+}
+
+test "every board of a size comes up" {
+  size = each(BoardSize.small, BoardSize.medium, BoardSize.large)
+  all = boards(size)
+  expect List.filled_by(all.size, roll => pick(size, none, roll)) == all
+}

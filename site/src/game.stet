@@ -75,9 +75,7 @@ pub fn Game.after(self, turn: Turn) -> Game {
   }
 
   // The cord keeps its shape.
-  claim result.braid.start == @braid.start and result.braid.end == @braid.end
-  claim result.braid.crossings.size == @braid.crossings.size
-  claim every at, crossing in @braid.crossings { result.braid.crossings[at].lane == crossing.lane }
+  claim result.braid.has_shape_of(@braid)
 
   // Each player has one lock, and never gets it back.
   claim result.has_lock(@mover) == (@has_lock(@mover) and turn.lock is none)

@@ -2,7 +2,7 @@
 import router
 import storage
 import extra/undo
-import ./braid { Braid, Way }
+import ./braid { Way }
 import ./deal
 import ./game { Side, Turn }
 import ./opponent { Hint }
@@ -26,7 +26,7 @@ pub var hint: Hint? = none
 var history = undo.History<Round>.new()
 
 pub live game = @round.game
-pub live board = @game.braid.shadow()
+pub live board = @round.board
 pub live is_pages_turn = @round.is_pages_turn()
 pub live is_players_turn = @round.is_players_turn()
 pub live can_undo = not @game.is_over() and @history.can_undo()
@@ -38,19 +38,19 @@ fn first_round(setup: Setup) -> Round {
 
 fn roll() -> Size { Random.below(1_000_000) }
 
-pub fn deal_again(setup: Setup) { begin(deal.pick(setup.size, @board, roll()), setup) }
+pub fn deal_again(setup: Setup) { begin(Round(deal.pick(setup.size, @board, roll()), setup)) }
 
-pub fn replay() { begin(@board, @round.setup) }
+pub fn replay() { begin(@round.again(@round.setup)) }
 
 pub fn swap_sides() {
-  begin(@board, Setup { ..@round.setup, side: @round.setup.side.other() })
+  begin(@round.again(Setup { ..@round.setup, side: @round.setup.side.other() }))
 }
 
-fn begin(board: Braid, setup: Setup) {
-  @round = Round(board, setup)
+fn begin(fresh: Round) {
+  @round = fresh
   @history.clear()
   clear_draft()
-  @saved_setup.set(setup)
+  @saved_setup.set(fresh.setup)
 }
 
 // The address names the board, so that it can be sent to someone.

@@ -1,6 +1,7 @@
 // One game between two particular players. Only this file can move a round on, so what's claimed
 // here holds for every turn that the page plays, whichever handler or task asks for it.
 import ./braid { Braid }
+import ./deal
 import ./game { Game, Turn }
 import ./opponent
 import ./setup { Rival, Setup }
@@ -9,17 +10,25 @@ import ./solver
 // A round has its own setup, so that a choice made in another tab can't change a game midway.
 pub type Round {
   pub readonly setup: Setup,
+  pub readonly board: Braid,
   pub readonly game: Game,
   pub readonly last_turn: Turn? = none,
 }
+  // Wherever the board came from, it's one that might have been dealt, and the game stays on it.
+  claim deal.is_as_promised(@board)
+  claim @game.braid.has_shape_of(@board)
 
 pub fn Round.new(board: Braid, setup: Setup) -> Round {
-  claim result.setup == setup and result.game.braid == board and result.last_turn is none
+  proved require deal.is_as_promised(board)
+  claim result.setup == setup and result.board == board and result.game.braid == board
   claim (result.game.mover == setup.side) == (setup.starter == :you)
 
   game = Game.start(board, setup.first_mover()) else panic("only single loops are dealt")
-  Round { setup, game }
+  Round { setup, board, game }
 }
+
+// A new game on the same board.
+pub fn Round.again(self, setup: Setup) -> Round { Round(@board, setup) }
 
 pub fn Round.is_pages_turn(self) -> Bool {
   claim result == (not @game.is_over() and @setup.rival != :friend and @game.mover != @setup.side)
