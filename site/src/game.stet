@@ -9,6 +9,8 @@ pub table Side | label: Str {
 }
 
 pub fn Side.other(self) -> Side {
+  claim result != self
+
   if self == :knot { :circle } else { :knot }
 }
 
@@ -37,13 +39,18 @@ pub type Game {
 pub fn Game.start(board: Braid, first: Side) -> Game? {
   claim (result is none) == (not board.is_one_loop())
   claim if result is some(game) { game.braid == board and game.mover == first }
+  claim if result is some(game) { game.locked is none }
   claim if result is some(game) { game.has_lock(:knot) and game.has_lock(:circle) }
 
   if not board.is_one_loop() { return none }
   Game { braid: board, mover: first }
 }
 
-pub fn Game.is_over(self) -> Bool { @braid.open_count() == 0 }
+pub fn Game.is_over(self) -> Bool {
+  claim result == every crossing in @braid.crossings { crossing.way is not none }
+
+  @braid.open_count() == 0
+}
 
 pub fn Game.has_lock(self, side: Side) -> Bool {
   if side == @mover { @mover_has_lock } else { @waiter_has_lock }
@@ -57,10 +64,23 @@ pub fn Game.is_free(self, at: Int) -> Bool {
 pub fn Game.can_lock(self) -> Bool { @mover_has_lock and @braid.open_count() >= fewest_for_lock }
 
 pub fn Game.allows(self, turn: Turn) -> Bool {
-  claim if result and turn.lock is not none { @has_lock(@mover) }
+  // The opponent is held to every reply that this allows, so it mustn't refuse a fair one either.
+  spec crossings = @braid.crossings
+  claim result
+    == (is_there_to_take(self, turn.at) and match turn.lock {
+      none => true
+      some(lock) => is_there_to_take(self, lock)
+        and lock != turn.at
+        and @has_lock(@mover)
+        and crossings.count(crossing => crossing.way is none) >= 3
+    })
 
   lock = turn.lock else return @is_free(turn.at)
   @is_free(turn.at) and @can_lock() and @is_free(lock) and lock != turn.at
+}
+
+spec fn is_there_to_take(game: Game, at: Int) -> Bool {
+  game.braid.crossings.get(at) is some(crossing) and crossing.way is none and game.locked != at
 }
 
 pub fn Game.after(self, turn: Turn) -> Game {
@@ -72,6 +92,11 @@ pub fn Game.after(self, turn: Turn) -> Game {
   // Nobody's choice is ever changed, and a locked crossing is still there for its owner.
   claim every at, crossing in @braid.crossings {
     if not crossing.is_open() or @locked == at { result.braid.crossings[at] == crossing }
+  }
+
+  // Nor is any other crossing touched.
+  claim every at, crossing in @braid.crossings {
+    at == turn.at or result.braid.crossings[at] == crossing
   }
 
   // The cord keeps its shape.
