@@ -2,6 +2,7 @@
 // one more unit ends it, by pulling a knot snug or shaking a bare loop out into a circle.
 import ./braid { Braid }
 import ./cord { Point, Ring }
+import ./fraction
 import ./motion
 import ./plait { Spot, ease, mix }
 import ./pull
@@ -14,6 +15,12 @@ pub data Frame { points: List<Point>, thickness: F64, focus: Point? = none, glow
 pub type Film { pub readonly tightening: Tightening, ring: Ring, knot_poses: List<List<Point>> }
 
 pub fn Film.new(braid: Braid) -> Film {
+  claim tighten.leads_to(braid, result.tightening.steps, result.tightening.tight)
+  claim tighten.is_tight(result.tightening.tight)
+
+  // It ends by shaking out a circle just when Circle has won.
+  claim result.knot_poses.is_empty() == (fraction.determinant(braid) == 1)
+
   tightening = tighten.tighten(braid)
   ring = cord.ring_for(braid.crossings.size)
   if tighten.is_bare(tightening.tight) { return Film { tightening, ring, knot_poses: [] } }

@@ -30,7 +30,11 @@ test "every ending of every board is named as it tightens, and every knot can be
   var tied = Set<Knot>()
   for board in BoardSize.all.flat_map(size => deal.boards(size)) {
     for ending in endings(board) {
-      left = tighten.tighten(ending).tight.crossings.size
+      tight = tighten.tighten(ending).tight
+      left = tight.crossings.size
+
+      // The verdict names the tightened cord, and the cabinet the one that was played.
+      expect identify(tight) == identify(ending)
       if identify(ending) is some(knot) {
         expect left == knot.braid().crossings.size
         tied.add(knot)

@@ -17,13 +17,14 @@ pub type Move =
 
 pub data Step { before: Braid, move: Move }
 
-// Each step starts from where the one before it ended, and the last ends in `tight`.
 pub data Tightening { steps: List<Step>, tight: Braid }
 
 pub fn tighten(braid: Braid) -> Tightening {
   require braid.is_decided() and braid.is_one_loop()
+  claim leads_to(braid, result.steps, result.tight)
   claim every step in result.steps { determinant(step.before) == determinant(braid) }
   claim determinant(result.tight) == determinant(braid)
+  claim (result.tight.crossings.size <= 1) == (determinant(braid) == 1)
   claim is_bare(result.tight) == (determinant(braid) == 1)
   claim is_tight(result.tight)
   claim terminates
@@ -34,6 +35,7 @@ pub fn tighten(braid: Braid) -> Tightening {
 
     // No move changes which knot this is, as far as the fraction's top can tell.
     invariant now.is_decided() and determinant(now) == determinant(braid)
+    invariant leads_to(braid, steps, now)
 
     steps.push(Step { before: now, move })
     now = apply(now, move)
@@ -42,6 +44,42 @@ pub fn tighten(braid: Braid) -> Tightening {
   proof fraction.one_loop_is_odd(braid)
   proof tight_braids_are_knotted(now)
   Tightening { steps, tight: now }
+}
+
+// The first step starts from `from`, each later one from where the one before it ended, and the
+// last ends in `to`. With no steps, those two are the same.
+pub spec fn leads_to(from: Braid, steps: [Step], to: Braid) -> Bool {
+  (steps.first()?.before else to) == from
+    and every at, step in steps { ends_in(step, steps.get(at + 1)?.before else to) }
+}
+
+// What each move needs, and just what it leaves. This shares nothing with the code that makes them.
+pub spec fn ends_in(step: Step, after: Braid) -> Bool {
+  before = step.before
+  (was, now) = (before.crossings, after.crossings)
+  if was.is_empty() or after.start != before.start { return false }
+
+  match step.move {
+    :unwind_start => was[0].lane == before.start and now == was[1..] and after.end == before.end
+    :unwind_end => was[was.size - 1].lane == before.end
+      and now == was[..was.size - 1]
+      and after.end == before.end
+    :cancel(at) => 0 <= at < was.size - 1
+      and was[at].way != was[at + 1].way
+      and was[at].lane == was[at + 1].lane
+      and now == was[..at] + was[at + 2..]
+      and after.end == before.end
+    :turn_over(at) => 0 <= at < was.size - 1
+      and was[at].way != was[at + 1].way
+      and was[at].lane != was[at + 1].lane
+      and now.size == was.size - 1
+      and now[..at] == was[..at]
+      and now[at] == Crossing { lane: was[at + 1].lane, way: was[at].way }
+      and after.end != before.end
+      and every i in at + 1..now.size {
+        now[i].lane != was[i + 1].lane and now[i].way != was[i + 1].way and now[i].way is not none
+      }
+  }
 }
 
 // With at most one crossing left, the cord just shakes out into a circle.
@@ -92,6 +130,7 @@ fn next_move(braid: Braid) -> Move? {
 pub fn apply(braid: Braid, move: Move) -> Braid {
   require braid.is_decided() and fits(braid, move)
   claim determinant(result) == determinant(braid)
+  claim ends_in(Step { before: braid, move }, result)
   claim result.crossings.size < braid.crossings.size
   claim result.is_decided()
 
