@@ -15,6 +15,7 @@ pub table Skill | foresight: Int {
 // The seed settles which of several equally good turns is played.
 pub fn choose(game: Game, skill: Skill, seed: Int) -> Turn {
   require not game.is_over()
+  claim terminates
   claim game.allows(result)
   claim if game.braid.open_count() <= skill.foresight and solver.is_won(game) {
     solver.is_winning(game, result)
@@ -32,6 +33,7 @@ pub type Hint = too_early | lost | play(Turn)
 
 pub fn hint(game: Game) -> Hint {
   require not game.is_over()
+  claim terminates
   claim (result is :too_early) == (game.braid.open_count() > Skill.sharp.foresight)
   claim if result is :play(turn) { solver.is_winning(game, turn) }
   claim if result is :lost { not solver.is_won(game) }
@@ -68,6 +70,10 @@ fn odds_of_choices(game: Game) -> Map<(Int, Way), Int> {
 
 // Tries both ways at each undecided crossing, and leaves the braid as it was.
 fn endings_won(edit braid: Braid, side: Side) -> Int {
+  claim braid == old braid
+  claim terminates
+  decreases braid.open_count()
+
   at = braid.crossings.find_where(crossing => crossing.is_open()) else {
     return if fraction.is_knotted(braid) == (side == :knot) { 1 } else { 0 }
   }

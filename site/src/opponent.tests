@@ -1,3 +1,4 @@
+import sim
 import ./braid { from_counts }
 
 fn start(counts: [Int], first: Side) -> Game {
@@ -46,4 +47,26 @@ test "a hint says when it's too early, when all is lost, and what wins" {
 
   game = start([3], :knot).after(Turn { at: 0, way: :under })
   expect hint(game) == :play(Turn { at: 1, way: :over })
+}
+
+// Each position that's tried is copied, so bytes measure a search's work, whatever the machine's
+// speed. The hardest ones below take under 10 million, and a search that forgot what it had settled
+// would take from 87 to 176 million.
+const search_budget = 15_000_000
+
+test "the hardest searches that are known stay short" {
+  (counts, first, second) = each(
+    ([2, 1, 1, 3, 2][..], Turn { at: 0, way: :over }, Turn { at: 1, way: :under }),
+    ([4, 1, 1, 1, 2][..], Turn { at: 4, way: :over }, Turn { at: 7, way: :over }),
+    ([4, 2, 1, 2][..], Turn { at: 5, way: :under }, Turn { at: 7, way: :under }),
+  )
+
+  game = start(counts, :knot).after(first).after(second)
+  expect sim.bytes_allocated(() => { _ = hint(game) }) < search_budget
+  expect sim.bytes_allocated(() => { _ = choose(game, :sharp, 1) }) < search_budget
+}
+
+test "Sharp's first turn on the largest board stays short too" {
+  game = start([2, 1, 1, 2, 1, 4], :knot)
+  expect sim.bytes_allocated(() => { _ = choose(game, :sharp, 1) }) < search_budget
 }

@@ -51,6 +51,7 @@ pub fn Round.after(self, turn: Turn) -> Round {
 pub fn Round.answered(self, seed: Int) -> Round {
   require @is_pages_turn()
   claim is_one_turn_on(self, result)
+  claim terminates
 
   // If the page could force a win, it still can, whatever the reply.
   claim if are_few(@game.braid.open_count(), @setup.rival) and solver.is_won(@game) {
