@@ -44,7 +44,12 @@ pub spec fn determinant(braid: Braid) -> Int {
   top.abs()
 }
 
+// A crossing at most doubles a weight, so with this many the sums fit in an Int.
+pub const most_crossings = 60
+
 pub fn of(braid: Braid) -> Fraction {
+  require braid.crossings.size <= most_crossings
+  claim never panics
   claim result.top.abs() == determinant(braid)
   claim result.bottom >= 0
 
@@ -52,6 +57,7 @@ pub fn of(braid: Braid) -> Fraction {
   if braid.start == :outer { (inner, outer) = (0, 1) }
   for at, crossing in braid.crossings {
     invariant Weights { inner, outer } == plaited(at_hairpin(braid.start), braid.crossings[..at])
+    invariant inner.abs() <= 1 << at and outer.abs() <= 1 << at
 
     match crossing.lane {
       :inner => inner += crossing.sign() * outer
@@ -65,6 +71,7 @@ pub fn of(braid: Braid) -> Fraction {
 }
 
 pub fn is_knotted(braid: Braid) -> Bool {
+  require braid.crossings.size <= most_crossings
   claim result == (determinant(braid) != 1)
 
   of(braid).top.abs() != 1

@@ -30,6 +30,7 @@ pub type Game {
 }
   // The fraction test only speaks of a single loop.
   claim @braid.is_one_loop()
+  claim @braid.crossings.size <= fraction.most_crossings
   // A lock is on an undecided crossing, and never leaves the mover without one to play.
   claim if @locked is some(at) {
     0 <= at < @braid.crossings.size and @braid.crossings[at].is_open() and @braid.open_count() >= 2
@@ -37,6 +38,7 @@ pub type Game {
 
 // Returns none unless the board is a single loop.
 pub fn Game.start(board: Braid, first: Side) -> Game? {
+  require board.crossings.size <= fraction.most_crossings
   claim (result is none) == (not board.is_one_loop())
   claim if result is some(game) { game.braid == board and game.mover == first }
   claim if result is some(game) { game.locked is none }
@@ -122,6 +124,7 @@ pub fn Game.after(self, turn: Turn) -> Game {
 
 // Every turn that the rules allow, with those that keep the lock first.
 pub fn Game.turns(self) -> List<Turn> {
+  claim result.is_empty() == @is_over()
   claim every turn in result { @allows(turn) }
   claim every turn: Turn {
     if @allows(turn) { result.has(turn) }
@@ -138,6 +141,7 @@ pub fn Game.turns(self) -> List<Turn> {
     }
   }
 
+  proof if not @is_over() { is_never_stuck(self) }
   turns
 }
 

@@ -16,6 +16,7 @@ pub table Skill | foresight: Int {
 pub fn choose(game: Game, skill: Skill, seed: Int) -> Turn {
   require not game.is_over()
   claim terminates
+  claim never panics except ["deep recursion"]
   claim game.allows(result)
   claim if game.braid.open_count() <= skill.foresight and solver.is_won(game) {
     solver.is_winning(game, result)
@@ -34,6 +35,7 @@ pub type Hint = too_early | lost | play(Turn)
 pub fn hint(game: Game) -> Hint {
   require not game.is_over()
   claim terminates
+  claim never panics except ["deep recursion"]
   claim (result is :too_early) == (game.braid.open_count() > Skill.sharp.foresight)
   claim if result is :play(turn) { solver.is_winning(game, turn) }
   claim if result is :lost { not solver.is_won(game) }
@@ -70,6 +72,8 @@ fn odds_of_choices(game: Game) -> Map<(Int, Way), Int> {
 
 // Tries both ways at each undecided crossing, and leaves the braid as it was.
 fn endings_won(edit braid: Braid, side: Side) -> Int {
+  require braid.crossings.size <= fraction.most_crossings
+  claim 0 <= result <= 1 << braid.open_count()
   claim braid == old braid
   claim terminates
   decreases braid.open_count()

@@ -52,6 +52,7 @@ pub fn Round.answered(self, seed: Int) -> Round {
   require @is_pages_turn()
   claim is_one_turn_on(self, result)
   claim terminates
+  claim never panics except ["deep recursion"]
 
   // If the page could force a win, it still can, whatever the reply.
   claim if are_few(@game.braid.open_count(), @setup.rival) and solver.is_won(@game) {
@@ -63,6 +64,8 @@ pub fn Round.answered(self, seed: Int) -> Round {
 }
 
 fn Round.moved_on(self, turn: Turn) -> Round {
+  require @game.allows(turn)
+
   Round { ..self, game: @game.after(turn), last_turn: turn }
 }
 
