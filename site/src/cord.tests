@@ -1,6 +1,7 @@
 import ./braid { Way, from_counts }
 import ./deal { BoardSize }
 import ./fraction
+import ./jones { Polynomial, polynomial }
 import ./survey
 
 fn decided(size: BoardSize, roll: Size, ways: [Way]) -> Braid {
@@ -19,6 +20,21 @@ test "the cord is the knot that the fraction says" (size: BoardSize, roll: u16, 
   crossings = survey.crossings_in(at_rest(ring_for(size.crossings), braid))
   expect crossings.size == size.crossings
   expect survey.determinant_of(crossings) == fraction.of(braid).top.abs()
+  expect jones.of_picture(crossings) == jones.of_fraction(braid)
+}
+
+fn drawn(counts: [Int]) -> Polynomial {
+  jones.of_picture(survey.crossings_in(at_rest(ring_for(7), from_counts(counts))))
+}
+
+test "three overs draw the right-handed trefoil, and three unders its mirror image" {
+  expect drawn([3]) == polynomial(1, [1, 0, 1, -1])
+  expect drawn([-3]) == polynomial(-4, [-1, 1, 0, 1])
+}
+
+test "the figure-eight and the cinquefoil are told apart, though they share a determinant" {
+  expect drawn([2, 2]) == polynomial(-2, [1, -1, 1, -1, 1])
+  expect drawn([5]) == polynomial(2, [1, 0, 1, -1, 1, -1])
 }
 
 test "each meeting point is on a crossing, and the cord stays in the picture" (

@@ -1,6 +1,7 @@
 import ./braid { Braid, Way, from_counts }
 import ./deal { BoardSize }
 import ./fraction
+import ./jones
 import ./rope
 import ./survey
 
@@ -26,6 +27,7 @@ fn strays(from: [Point], to: [Point]) -> F64 {
 fn shows_clearly(frame: Frame, braid: Braid) -> Bool {
   crossings = survey.crossings_in(frame.points)
   survey.determinant_of(crossings) == fraction.of(braid).top.abs()
+    and jones.of_picture(crossings) == jones.of_fraction(braid)
     and crossings.all(crossing => crossing.clearance > rope.layer_depth)
 }
 

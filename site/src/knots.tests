@@ -1,5 +1,6 @@
 import ./braid { Way }
 import ./deal { BoardSize }
+import ./jones
 import ./tighten
 
 test "each knot has the determinant that the tables give it, and is told from the others" {
@@ -45,4 +46,27 @@ test "every ending of every board is named as it tightens, and every knot can be
   }
 
   expect Knot.all.filter(knot => not tied.has(knot)) == []
+}
+
+// Schubert's name for a knot, which differs from its mirror image's unless they're the same knot.
+fn schubert_form(tied: Braid) -> (Int, Int) {
+  (top, bottom) = jones.handed_fraction(tied)
+  inverse = List.filled_by(top, n => n).first_where(n => n * bottom % top == 1) else bottom
+  (top, min(bottom, inverse))
+}
+
+test "the Jones polynomial tells apart all the knots that can be tied, but for one pair" {
+  set_time_limit(120s)
+
+  var tied = Map<(Int, Int), Braid>()
+  for board in BoardSize.all.flat_map(size => deal.boards(size)) {
+    for ending in endings(board) { tied[schubert_form(ending)] = ending }
+  }
+
+  found = tied.map((form, ending) => (form, jones.of_fraction(ending)))
+  confused = found.filter(one => found.count(other => other.1 == one.1) > 1).map(one => one.0)
+
+  // These are two knots of ten crossings, and their mirror images.
+  expect confused.sorted() == [(49, 13), (49, 15), (49, 20), (49, 22)]
+  expect found.size == 258
 }

@@ -2,8 +2,9 @@
 // or fractions, so it can check both them and the drawing.
 import ./cord { Point }
 
-// `over` and `under` are the positions of the two strands in the list of points.
-pub data Sighting { place: Point, over: F64, under: F64, clearance: F64 }
+// `over` and `under` are the positions of the two strands in the list of points. `hand` is 1 if
+// the lower strand passes from the upper one's right to its left, and otherwise -1.
+pub data Sighting { place: Point, over: F64, under: F64, hand: Int, clearance: F64 }
 
 pub fn crossings_in(outline: [Point]) -> List<Sighting> {
   // It looks from very slightly to one side. Two strands that only touch then show as no crossing
@@ -33,7 +34,10 @@ fn meeting(points: [Point], i: Int, j: Int) -> Sighting? {
   place = a.toward(b, s)
   rise = place.height - c.toward(d, t).height
   (over, under) = if rise > 0.0 { (F64(i) + s, F64(j) + t) } else { (F64(j) + t, F64(i) + s) }
-  Sighting { place, over, under, clearance: rise.abs() }
+
+  // On a screen, y runs downward.
+  hand = if (area < 0.0) == (rise > 0.0) { 1 } else { -1 }
+  Sighting { place, over, under, hand, clearance: rise.abs() }
 }
 
 // The knot's determinant, from Fox's coloring matrix. It's the size of the fraction's top.
