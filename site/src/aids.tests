@@ -42,6 +42,15 @@ test "a hint says when it's too early, and goes away with the turn" {
   expect not tab.has_text(css(".aids"), "too early")
 }
 
+test "taking back a turn takes away its hint, and what was half chosen" {
+  tab = friends("313")
+  decide_all(tab, "ooooou")
+  expect hint(tab) == "To win, put crossing 7 over."
+  tab.click("Crossing 7")
+  tab.click("Take back")
+  expect tab.texts(css(".aids p")) == [""] and dial(tab)[0] == "Circle’s turn"
+}
+
 test "a hint says when there's no way to win" {
   tab = friends("313")
 

@@ -84,3 +84,16 @@ test "a smaller board can replace a large one while a crossing is selected and a
   expect open_count(tab) == 7 and tab.count(css(".peg[data-side]")) == 0
   expect dial(tab)[0] == "Knot’s turn"
 }
+
+test "each way to play on keeps the opponent, and who starts" {
+  tab = open_board("2122", ["Sharp", "Your opponent"])
+  play_out_carelessly(tab)
+  tab.click("Skip")
+  button = each("Same board", "Swap sides", "Play again")
+  tab.click(button)
+  expect dial(tab) == ["The page’s turn"]
+
+  tab.click("New game")
+  side = if button == "Swap sides" { "A plain circle" } else { "A knot" }
+  expect tab.texts(css("dialog [aria-pressed=true]")) == [side, "Sharp", "9", "Your opponent"]
+}

@@ -1,17 +1,18 @@
 // Reads the knot off the page's own SVG, where only the order of painting says what's on top.
-import test_tabs { BrowserTab, css }
+import test_tabs { BrowserTab, css, open_tab, wait }
 import ./braid { Braid, from_counts }
 import ./jones { Polynomial }
+import ./knots { Knot }
 import ./steps { decide_all, dial, friends }
 import ./survey
 
 with test_tabs
 
 // The stretches of the cord's shadow, each as high as its layer is late.
-fn stretches(tab: BrowserTab) -> List<List<Point>> {
+fn stretches(tab: BrowserTab, picture: Str) -> List<List<Point>> {
   var found = List<List<Point>>()
-  for layer in 1..=tab.count(css(".cord .rope > g")) {
-    path = tab.attribute(css(".cord .rope > g:nth-child({layer}) > :first-child"), "d") else ""
+  for layer in 1..=tab.count(css("{picture} .rope > g")) {
+    path = tab.attribute(css("{picture} .rope > g:nth-child({layer}) > :first-child"), "d") else ""
     for piece in path.split('M') {
       points = survey.points_in(piece).map(point => Point { ..point, height: F64(layer) })
       if not points.is_empty() { found.push(points) }
@@ -22,8 +23,8 @@ fn stretches(tab: BrowserTab) -> List<List<Point>> {
 }
 
 // Joins the stretches end to end, which have to make one closed loop.
-fn painted_knot(tab: BrowserTab) -> Polynomial {
-  var left = stretches(tab), outline = List<Point>()
+fn painted_knot(tab: BrowserTab, picture: Str = ".cord") -> Polynomial {
+  var left = stretches(tab, picture), outline = List<Point>()
   var end = left[0][0]
   while left.find_where(stretch => stretch[0].distance(end) == 0.0) is some(at) {
     stretch = left.remove(at)
@@ -73,4 +74,16 @@ test "what's painted is the knot that was played, from the first frame to the ve
   tab.click("Skip")
   expect painted_knot(tab) == played
   expect dial(tab).any(line => line.starts_with(verdict))
+}
+
+test "each place in the cabinet shows the knot that it's labeled with" {
+  set_time_limit(120s)
+
+  tab = open_tab("/")
+  wait(2s)
+  for at, knot in Knot.all {
+    place = ".cabinet li:nth-child({at + 1})"
+    expect tab.texts(css("{place} b")) == [knot.symbol]
+    expect painted_knot(tab, picture: place) == jones.of_fraction(knot.braid())
+  }
 }
