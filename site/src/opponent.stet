@@ -36,7 +36,7 @@ pub fn hint(game: Game) -> Hint {
   require not game.is_over()
   claim terminates
   claim never panics except ["deep recursion"]
-  claim (result is :too_early) == (game.braid.open_count() > Skill.sharp.foresight)
+  claim (result is :too_early) == (game.braid.open_count() > 7)
   claim if result is :play(turn) { solver.is_winning(game, turn) }
   claim if result is :lost { not solver.is_won(game) }
 
