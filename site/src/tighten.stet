@@ -35,6 +35,8 @@ pub fn tighten(braid: Braid) -> Tightening {
 
     // No move changes which knot this is, as far as the fraction's top can tell.
     invariant now.is_decided() and determinant(now) == determinant(braid)
+
+    // The steps so far lead to the cord as it is now.
     invariant leads_to(braid, steps, now)
 
     steps.push(Step { before: now, move })
