@@ -89,6 +89,13 @@ test "with reduced motion, it goes by whole steps" {
   expect dial(tab)[0] == "A plain circle!"
 }
 
+test "with reduced motion, the first step is described before it's made" {
+  tab = finished_circle()
+  tab.set_reduced_motion(true)
+  wait(2s)
+  expect dial(tab) == ["Step 1 of 7", "An over and an under slide apart."]
+}
+
 test "a game begun in the middle of the film gets a film of its own" {
   tab = finished_circle()
   wait(5s)
