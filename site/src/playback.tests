@@ -96,6 +96,45 @@ test "with reduced motion, the first step is described before it's made" {
   expect dial(tab) == ["Step 1 of 7", "An over and an under slide apart."]
 }
 
+// Watches until the verdict, and lists the steps that stayed up for long enough to be read.
+fn steps_read(tab: BrowserTab) -> List<Text> {
+  var glances = List<Text>()
+  while not tab.is_visible("Play again") {
+    glances.push(dial(tab)[0])
+    wait(400ms)
+  }
+
+  Set.of(glances.filter(seen => seen.starts_with("Step") and glances.count(it => it == seen) >= 3))
+    .map(seen => seen)
+}
+
+test "however the film is started or drawn, there's time to read every step, in order" {
+  set_time_limit(120s)
+
+  // The first is a knot that's already tight, and the second a trefoil with two pairs to cancel.
+  (ways, count) = each(("ooooooo", 1), ("oououoo", 3))
+  tab = friends("313")
+  tab.set_frame_rate(5)
+  tab.set_reduced_motion(each(false, true))
+  decide_all(tab, ways)
+  for button in each("", "Play", "Skip Play").words() { tab.click(button) }
+  expect steps_read(tab) == List.filled_by(count, i => "Step {i + 1} of {count}")
+}
+
+test "with reduced motion, the step buttons answer at once, but don't pass the first step unseen" {
+  tab = finished_circle()
+  tab.set_reduced_motion(true)
+  tab.click("Step forward")
+  wait(1s)
+  expect dial(tab)[0] == "Step 1 of 7"
+  wait(5s)
+  for (button, number) in [("Step forward", 3), ("Step forward", 4), ("Step back", 3)] {
+    tab.click(button)
+    wait(500ms)
+    expect dial(tab)[0] == "Step {number} of 7"
+  }
+}
+
 test "a game begun in the middle of the film gets a film of its own" {
   tab = finished_circle()
   wait(5s)
