@@ -37,9 +37,10 @@ task run {
 
   var last_frame = await Window.next_frame()
   loop {
-    if Window.matches_media("(prefers-reduced-motion: reduce)") {
-      advance(1.0)
+    if prefers_stills() {
+      // A caption says what's about to happen, so it has to be read before the step is made.
       await sleep(pause)
+      advance(1.0)
     } else {
       // A hidden tab gets no frames, so the gap is limited.
       now = await Window.next_frame()
@@ -48,6 +49,8 @@ task run {
     }
   }
 }
+
+fn prefers_stills() -> Bool { Window.matches_media("(prefers-reduced-motion: reduce)") }
 
 fn advance(distance: F64) {
   @time = @goal.clamp(@time - distance, @time + distance)
@@ -70,6 +73,11 @@ pub fn play_or_pause() {
   head_for(@length)
 }
 
-pub fn step_forward() { head_for(@time.floor() + 1.0) }
+pub fn step_forward() { step_to(@time.floor() + 1.0) }
 
-pub fn step_back() { head_for(@time.ceil() - 1.0) }
+pub fn step_back() { step_to(@time.ceil() - 1.0) }
+
+// With stills there's no move to watch, so it only waits if the first caption hasn't been shown.
+fn step_to(moment: F64) {
+  if prefers_stills() and not @is_waiting { jump_to(moment) } else { head_for(moment) }
+}

@@ -83,9 +83,11 @@ test "playing from the end starts over" {
 test "with reduced motion, it goes by whole steps" {
   tab = finished_circle()
   tab.set_reduced_motion(true)
-  wait(2s)
+  wait(3s)
+  expect tab.value("How far it's tightened") == "0"
+  wait(1s)
   expect tab.value("How far it's tightened") == "20"
-  wait(12s)
+  wait(10s)
   expect dial(tab)[0] == "A plain circle!"
 }
 
