@@ -62,6 +62,20 @@ test "a hint says when there's no way to win" {
   expect hint(tab) == "To win, put crossing 7 over."
 }
 
+test "a hint doesn't say to take a turn back before one has been taken" {
+  tab = open_board("313", ["Sharp", "Your opponent"])
+  wait(1s)
+  expect tab.is_disabled("Take back")
+  expect hint(tab) == "No choice wins against perfect play. Hope for a slip."
+}
+
+test "a hint doesn't tell the second player to wait for a count that's never theirs" {
+  tab = open_board("21132", ["Your opponent"])
+  wait(1s)
+  expect open_count(tab) == 8
+  expect hint(tab) == "It’s too early to be sure. Ask again with 7 crossings or fewer left."
+}
+
 test "a hint takes off a lock that hasn't been played, which might spoil it" {
   tab = friends("313")
   lock(tab, 2)
