@@ -76,6 +76,28 @@ test "a hint doesn't tell the second player to wait for a count that's never the
   expect hint(tab) == "It’s too early to be sure. Ask again with 7 crossings or fewer left."
 }
 
+test "all through a game, a hint only advises what the player can do" {
+  tab = open_board(each("313", "21132"), [each("Sharp", "A friend"), each("You", "Your opponent")])
+  wait(1s)
+  var promised: Text? = none
+  while open_count(tab) > 0 {
+    (said, left) = (hint(tab), open_count(tab))
+    is_lost = said.starts_with("No choice wins")
+    expect said.contains("take a turn back") == (is_lost and tab.is_enabled("Take back"))
+
+    // The first real hint comes just when the one before it said that it would.
+    if said.starts_with("It’s too early") {
+      promised = said
+    } else if promised.take() is some(promise) {
+      expect promise.contains("with {left} crossings")
+        or (left < 7 and promise.contains("with 7 crossings or fewer"))
+    }
+
+    decide(tab, tab.texts(css(".peg:enabled"))[0].to_int() else panic("it has a number"), "Over")
+    wait(1s)
+  }
+}
+
 test "a hint takes off a lock that hasn't been played, which might spoil it" {
   tab = friends("313")
   lock(tab, 2)
