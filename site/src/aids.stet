@@ -14,7 +14,7 @@ pub view Aids() {
       "Hint"
     </button>
     <p role="status">
-      if play.hint is some(hint) { {words.hint(hint)} }
+      if play.hint is some(hint) { {words.hint(hint, play.can_undo)} }
     </p>
   </div>
 }

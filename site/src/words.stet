@@ -22,11 +22,14 @@ pub fn turn_taken(who: Str, turn: Turn) -> Text {
   "{choice}, and locked crossing {lock + 1}."
 }
 
-pub fn hint(hint: Hint) -> Text {
+pub fn hint(hint: Hint, can_take_back: Bool) -> Text {
   match hint {
     :too_early =>
-      "It’s too early to be sure. Ask again with {Skill.sharp.foresight} crossings left."
-    :lost => "No choice wins against perfect play. Hope for a slip, or take a turn back."
+      "It’s too early to be sure. Ask again with {Skill.sharp.foresight} crossings or fewer left."
+    :lost => {
+      way_out = if can_take_back { ", or take a turn back" } else { "" }
+      "No choice wins against perfect play. Hope for a slip{way_out}."
+    }
     :play(turn) => {
       locking = turn.lock.map(lock => "lock crossing {lock + 1} and ") else ""
       "To win, {locking}put crossing {turn.at + 1} {turn.way.name}."
