@@ -61,3 +61,13 @@ test "a damaged record doesn't stop the page" {
   tab.click("Skip")
   expect tied(tab) == ["7₄ endless"]
 }
+
+test "a score that's been edited to the largest number doesn't stop the page" {
+  tab = open_board("313", ["Sharp", "Your opponent"])
+  wins = each(0, 1)
+  tab.store(:local, "record", "\{\"wins\":{wins},\"losses\":{Int.max_value()}}")
+  play_out_carelessly(tab)
+  tab.click("Skip")
+  expect tab.is_visible("The page wins.")
+  expect tab.texts(css(".tally")) == ["Against the page: {wins} won, {Int.max_value()} lost"]
+}
