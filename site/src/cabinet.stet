@@ -16,7 +16,7 @@ pub view Cabinet() {
     <header>
       <h2 id="cabinet">"Your knot cabinet"</h2>
       <p class="muted">"{@found} of the {Knot.all.size} simplest knots tied"</p>
-      if @shown.wins + @shown.losses > 0 {
+      if @shown.has_score() {
         <p class="muted tally">"Against the page: {@shown.wins} won, {@shown.losses} lost"</p>
       }
     </header>

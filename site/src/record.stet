@@ -1,13 +1,40 @@
 // What this browser remembers of finished games.
 import json { Json }
 import storage
-import ./game { Game }
+import ./game { Game, Side }
 import ./knots { Knot }
 import ./setup { Setup }
 
 // Only games against the page count as wins and losses.
 pub data Record { wins: Int = 0, losses: Int = 0, tied: List<Knot> = [] }
 Record is Json
+
+// A record is read from the browser's storage, so these have to cope with any numbers at all.
+pub fn Record.has_score(self) -> Bool {
+  claim never panics
+
+  @wins + @losses > 0
+}
+
+fn Record.add(edit self, setup: Setup, winner: Side, knot: Knot?) {
+  claim never panics
+
+  // A game against the page adds one to its own column, if there's room, and changes no other.
+  spec is_scored = setup.rival != :friend
+  claim @wins == counted(old @wins, is_scored and winner == setup.side)
+  claim @losses == counted(old @losses, is_scored and winner != setup.side)
+
+  // No knot ever leaves the cabinet, and only the one that was tied comes in.
+  claim every kind: Knot { @tied.has(kind) == ((old @tied).has(kind) or knot == kind) }
+
+  if knot is some(found) and not @tied.has(found) { @tied.push(found) }
+  if setup.is_page(winner) { @losses += 1 }
+  if setup.is_page(winner.other()) { @wins += 1 }
+}
+
+spec fn counted(count: Int, is_one_more: Bool) -> Int {
+  if is_one_more { min(count + 1, Int.max_value()) } else { count }
+}
 
 live saved = storage.slot("record", Record {})
 
@@ -20,9 +47,5 @@ pub fn add_game(setup: Setup, finished: Game) {
   winner = finished.winner() else panic("the game isn't over")
   knot = knots.identify(finished.braid)
   @earlier = @latest
-  @saved.change(record => {
-    if knot is some(found) and not record.tied.has(found) { record.tied.push(found) }
-    if setup.is_page(winner) { record.losses += 1 }
-    if setup.is_page(winner.other()) { record.wins += 1 }
-  })
+  @saved.change(record => record.add(setup, winner, knot))
 }
