@@ -13,7 +13,7 @@ Record is Json
 pub fn Record.has_score(self) -> Bool {
   claim never panics
 
-  @wins + @losses > 0
+  @wins > 0 or @losses > 0
 }
 
 fn Record.add(edit self, setup: Setup, winner: Side, knot: Knot?) {
@@ -28,8 +28,8 @@ fn Record.add(edit self, setup: Setup, winner: Side, knot: Knot?) {
   claim every kind: Knot { @tied.has(kind) == ((old @tied).has(kind) or knot == kind) }
 
   if knot is some(found) and not @tied.has(found) { @tied.push(found) }
-  if setup.is_page(winner) { @losses += 1 }
-  if setup.is_page(winner.other()) { @wins += 1 }
+  if setup.is_page(winner) { @losses = @losses.saturating_add(1) }
+  if setup.is_page(winner.other()) { @wins = @wins.saturating_add(1) }
 }
 
 spec fn counted(count: Int, is_one_more: Bool) -> Int {
