@@ -18,6 +18,7 @@ test "a knot goes in the cabinet when it's been shown, and only once" {
   tab.click("Skip")
   expect dial(tab)[2] == "The endless knot"
   expect tab.texts(css(".cabinet header p")) == ["1 of the 14 simplest knots tied"]
+  expect tab.stored(:local, "record") == `{"wins":0,"losses":0,"tied":["endless"]}`
 }
 
 test "leaving before the film ends loses nothing" {
@@ -44,6 +45,34 @@ test "a game against the page is counted once, however often its film is played"
   tab.click("Play")
   tab.click("Skip")
   expect tab.texts(css(".tally")) == ["Against the page: 0 won, 1 lost"]
+}
+
+test "a game is added to the score and the knots that were saved" {
+  tab = open_board("313", ["Sharp", "Your opponent"])
+  tab.store(:local, "record", `{"wins":3,"losses":5,"tied":["stevedore"]}`)
+  play_out_carelessly(tab)
+  tab.reload()
+  expect tab.texts(css(".tally")) == ["Against the page: 3 won, 6 lost"]
+  expect tied(tab) == ["6₁ stevedore"]
+}
+
+test "the knots have their usual names" {
+  expect open_tab("/").texts(css(".cabinet li p")) == [
+    "3₁ trefoil",
+    "4₁ figure-eight",
+    "5₁ cinquefoil",
+    "5₂ three-twist",
+    "6₁ stevedore",
+    "6₂ Miller Institute",
+    "6₃",
+    "7₁ septafoil",
+    "7₂ five-twist",
+    "7₃",
+    "7₄ endless",
+    "7₅",
+    "7₆",
+    "7₇",
+  ]
 }
 
 test "two tabs add to the same cabinet" {

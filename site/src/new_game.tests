@@ -21,12 +21,17 @@ test "the form's choices are played, and remembered" {
   for choice in ["A plain circle", "11", "Your opponent"] { tab.click(role(:button, choice)) }
   tab.click("Lay out the cord")
   expect open_count(tab) == 11 and dial(tab) == ["The page’s turn"]
+  expect tab.texts(css(".players strong")) == ["The page", "You"]
   expect tab.texts(css(".players [data-side=circle] strong")) == ["You"]
+  expect tab.texts(css(".players li > span")) == ["hoping for a knot", "hoping for a circle"]
 
   address = tab.address()
   tab.reload()
   wait(1s)
   expect open_count(tab) == 10 and tab.address() == address
+
+  // With no board in the address, the size has to come from what was saved.
+  expect open_count(open_tab("/")) == 11
 }
 
 test "the form says how well each opponent plays" {
@@ -57,6 +62,17 @@ test "a new game begun while the page is thinking gets no stray turn" {
   wait(5s)
   expect open_count(tab) == 9 and dial(tab)[0] == "Your turn"
   expect not tab.address().ends_with("=313")
+}
+
+test "the page takes its full time over a game that was begun while it was thinking" {
+  tab = open_board("313", ["Your opponent"])
+  wait(600ms)
+  tab.click("New game")
+  tab.click("Lay out the cord")
+  wait(600ms)
+  expect open_count(tab) == 9
+  wait(400ms)
+  expect open_count(tab) == 8
 }
 
 test "a choice in another tab doesn't change the game in this one" {

@@ -65,6 +65,16 @@ test "skipping, pausing and winding back don't change the verdict" {
   expect dial(tab)[0] == "A plain circle!"
 }
 
+test "stepping back goes to the start of the step, and then one step at a time" {
+  tab = finished_circle()
+  tab.type("How far it's tightened", "70")
+  for notch in ["60", "40"] {
+    tab.click("Step back")
+    wait(10s)
+    expect tab.value("How far it's tightened") == notch
+  }
+}
+
 test "what's on the table at the end is a round circle" {
   tab = finished_circle()
   tab.click("Skip")
