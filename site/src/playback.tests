@@ -120,17 +120,25 @@ fn steps_read(tab: BrowserTab) -> List<Text> {
     .map(seen => seen)
 }
 
-test "however the film is started or drawn, there's time to read every step, in order" {
-  set_time_limit(120s)
-
+fn expect_every_step_is_read(tab: BrowserTab) {
   // The first is a knot that's already tight, and the second a trefoil with two pairs to cancel.
   (ways, count) = each(("ooooooo", 1), ("oououoo", 3))
-  tab = friends("313")
   tab.set_frame_rate(5)
-  tab.set_reduced_motion(each(false, true))
   decide_all(tab, ways)
   for button in each("", "Play", "Skip Play").words() { tab.click(button) }
   expect steps_read(tab) == List.filled_by(count, i => "Step {i + 1} of {count}")
+}
+
+test "however the film is started, there's time to read every step, in order" {
+  expect_every_step_is_read(friends("313"))
+}
+
+test "with reduced motion too, there's time to read every step" {
+  set_time_limit(120s)
+
+  tab = friends("313")
+  tab.set_reduced_motion(true)
+  expect_every_step_is_read(tab)
 }
 
 test "with reduced motion, the step buttons answer at once, but don't pass the first step unseen" {
