@@ -50,11 +50,11 @@ test "a hint says when it's too early, when all is lost, and what wins" {
 }
 
 // Each position that's tried is copied, so bytes measure a search's work, whatever the machine's
-// speed. The hardest ones below take under 10 million, and a search that forgot what it had settled
-// would take from 87 to 176 million.
+// speed. The hardest ones below take about 10 million. If a search forgot what it had settled, the
+// first three would take from 87 to 176 million.
 const search_budget = 15_000_000
 
-test "the hardest searches that are known stay short" {
+test "searches that would be slow if they forgot stay short" {
   (counts, first, second) = each(
     ([2, 1, 1, 3, 2][..], Turn { at: 0, way: :over }, Turn { at: 1, way: :under }),
     ([4, 1, 1, 1, 2][..], Turn { at: 4, way: :over }, Turn { at: 7, way: :over }),
@@ -64,6 +64,21 @@ test "the hardest searches that are known stay short" {
   game = start(counts, :knot).after(first).after(second)
   expect sim.bytes_allocated(() => { _ = hint(game) }) < search_budget
   expect sim.bytes_allocated(() => { _ = choose(game, :sharp, 1) }) < search_budget
+}
+
+// These came top when every position with seven crossings left and both locks unused was searched,
+// on every board. The first is the worst for a hint, and the second for an unlucky order of turns.
+test "the searches that settle the most positions stay short" {
+  (counts, ways) = each(([2, 4, 1, 4][..], "ou.......uu"), ([2, 4, 1, 2, 2][..], "ou.....oo.."))
+  var game = start(counts, :knot)
+  for at, letter in ways.bytes {
+    if letter == '.' { continue }
+    game = game.after(Turn { at, way: if letter == 'o' { :over } else { :under } })
+  }
+
+  seed = each(1..=3)
+  expect sim.bytes_allocated(() => { _ = hint(game) }) < search_budget
+  expect sim.bytes_allocated(() => { _ = choose(game, :sharp, seed) }) < search_budget
 }
 
 test "Sharp's first turn on the largest board stays short too" {
