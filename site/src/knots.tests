@@ -1,6 +1,8 @@
 import ./braid { Way }
 import ./deal { BoardSize }
-import ./jones
+import ./film { Film }
+import ./jones { Polynomial }
+import ./survey
 import ./tighten
 
 test "each knot has the determinant that the tables give it, and is told from the others" {
@@ -69,4 +71,50 @@ test "the Jones polynomial tells apart all the knots that can be tied, but for o
   // These are two knots of ten crossings, and their mirror images.
   expect confused.sorted() == [(49, 13), (49, 15), (49, 20), (49, 22)]
   expect found.size == 258
+}
+
+// Alexander's polynomial at 2, without its factors of 2, by Minkus's formula for a fraction.
+fn alexander_of_fraction(tied: Braid) -> Int {
+  (top, bottom) = jones.handed_fraction(tied)
+  odd_bottom = if bottom % 2 == 1 { bottom } else { top - bottom }
+  var powers: List<Int> = [0]
+  for i in 1..top {
+    powers.push(powers[i - 1] + (if i * odd_bottom / top % 2 == 0 { 1 } else { -1 }))
+  }
+
+  lowest = powers.min() else panic("it starts with one")
+  var sum = 0
+  for i, power in powers {
+    sum += (if i % 2 == 0 { 1 } else { -1 }) * (1 << (power - lowest))
+  }
+
+  odd_part(sum.abs())
+}
+
+fn odd_part(number: Int) -> Int {
+  if number % 2 == 0 { odd_part(number / 2) } else { number }
+}
+
+test "Alexander's polynomial tells that pair apart, and each is drawn as itself" {
+  set_time_limit(120s)
+
+  var tied = Map<(Int, Int), Braid>()
+  for ending in deal.boards(:large).flat_map(board => endings(board)) {
+    if fraction.of(ending).top.abs() == 49 { tied[schubert_form(ending)] = ending }
+  }
+
+  var found = List<(Polynomial, Int)>()
+  for bottom in [13, 15, 20, 22] {
+    ending = tied.get((49, bottom)) else panic("it can be tied")
+    expected = alexander_of_fraction(ending)
+    film = Film(ending)
+    for moment in 0..=8 {
+      crossings = survey.crossings_in(film.frame(film.length() * F64(moment) / 8.0).points)
+      expect odd_part(survey.alexander_at(2, crossings)) == expected
+    }
+
+    found.push((jones.of_fraction(ending), expected))
+  }
+
+  expect found.all(one => found.count(other => other == one) == 1)
 }

@@ -41,7 +41,10 @@ fn meeting(points: [Point], i: Int, j: Int) -> Sighting? {
 }
 
 // The knot's determinant, from Fox's coloring matrix. It's the size of the fraction's top.
-pub fn determinant_of(crossings: [Sighting]) -> Int {
+pub fn determinant_of(crossings: [Sighting]) -> Int { alexander_at(-1, crossings) }
+
+// The size of Alexander's polynomial at t, times some power of t that depends on the picture.
+pub fn alexander_at(t: Int, crossings: [Sighting]) -> Int {
   count = crossings.size
   if count == 0 { return 1 }
 
@@ -49,9 +52,9 @@ pub fn determinant_of(crossings: [Sighting]) -> Int {
   for crossing in crossings[1..] {
     var row = List.filled(count, 0)
     incoming = crossings.count(other => other.under < crossing.under)
-    row[crossings.count(other => other.under < crossing.over) % count] += 2
-    row[incoming] -= 1
-    row[(incoming + 1) % count] -= 1
+    row[crossings.count(other => other.under < crossing.over) % count] += 1 - t
+    row[incoming] += if crossing.hand > 0 { t } else { -1 }
+    row[(incoming + 1) % count] += if crossing.hand > 0 { -1 } else { t }
     matrix.push(row[1..])
   }
 
