@@ -75,6 +75,34 @@ test "stepping back goes to the start of the step, and then one step at a time" 
   }
 }
 
+// A trefoil, whose film has three steps.
+fn finished_trefoil() -> BrowserTab {
+  tab = friends("313")
+  tab.set_frame_rate(5)
+  decide_all(tab, "oououoo")
+  tab
+}
+
+// Returns where the film comes to rest.
+fn press_quickly(tab: BrowserTab, button: Str, times: Int) -> Text {
+  for _ in 0..times {
+    tab.click(button)
+    wait(300ms)
+  }
+
+  wait(6s)
+  dial(tab)[0]
+}
+
+test "a quick second press of a step button is a second step" {
+  tab = finished_trefoil()
+  expect press_quickly(tab, "Step forward", 2) == "Step 3 of 3"
+  tab.click("Skip")
+  expect press_quickly(tab, "Step back", 2) == "Step 2 of 3"
+  expect press_quickly(tab, "Step forward", 5) == "A knot!"
+  expect press_quickly(tab, "Step back", 1) == "Step 3 of 3"
+}
+
 test "what's on the table at the end is a round circle" {
   tab = finished_circle()
   tab.click("Skip")
