@@ -103,6 +103,74 @@ test "a quick second press of a step button is a second step" {
   expect press_quickly(tab, "Step back", 1) == "Step 3 of 3"
 }
 
+table Press | button: Str    | direction: Int {
+  forward   | "Step forward" | 1
+  back      | "Step back"    | -1
+}
+
+table Gap | time: Duration {
+  at_once | 0ms
+  quick   | 300ms
+  midway  | 900ms
+  slow    | 2s
+}
+
+fn notch(tab: BrowserTab) -> Int {
+  tab.value("How far it's tightened").to_int() else panic("it's a number")
+}
+
+// The circle's film has seven steps of 20 notches, and each press goes on to the next whole one.
+fn expect_every_press_counts(tab: BrowserTab, presses: [(Press, Gap)]) {
+  var expected = notch(tab)
+  for (press, gap) in presses {
+    tab.click(press.button)
+    wait(gap.time)
+    expected += press.direction
+    while expected % 20 != 0 { expected += press.direction }
+    expected = expected.clamp(0, 140)
+  }
+
+  wait(15s)
+  expect notch(tab) == expected and tab.is_visible("Play")
+}
+
+type Start = waiting | playing_by_itself | played | paused_midway | at_end
+
+fn get_to(tab: BrowserTab, start: Start) {
+  match start {
+    :waiting => {}
+    :playing_by_itself => wait(5500ms)
+    :played => {
+      tab.click("Step forward")
+      wait(2s)
+      tab.click("Play")
+      wait(2500ms)
+    }
+    :paused_midway => tab.type("How far it's tightened", "110")
+    :at_end => tab.click("Skip")
+  }
+}
+
+type Presses = List<(Press, Gap)> where 1 <= it.size <= 10
+
+test "every press is one step, however soon it comes" (start: Start, presses: Presses) {
+  set_time_limit(120s)
+
+  tab = finished_circle()
+  get_to(tab, start)
+  expect_every_press_counts(tab, presses)
+}
+
+test "with reduced motion too, every press is one step" {
+  set_time_limit(120s)
+
+  tab = finished_circle()
+  tab.set_reduced_motion(true)
+  get_to(tab, each(Start.waiting, Start.playing_by_itself))
+  second = each(Press.forward, Press.back)
+  expect_every_press_counts(tab, [(:forward, :quick), (second, :quick), (:forward, :quick)])
+}
+
 test "what's on the table at the end is a round circle" {
   tab = finished_circle()
   tab.click("Skip")
