@@ -14,6 +14,9 @@ pub live length = @reel?.length() else 1.0
 pub var time = 0.0
 var goal = 0.0
 
+// Whether it was a step button that set the goal.
+var is_stepping = false
+
 pub live is_moving = @time != @goal
 pub live is_at_end = @time == @length
 
@@ -59,7 +62,7 @@ fn advance(distance: F64) {
 
 fn head_for(moment: F64) {
   @goal = moment.clamp(0.0, @length)
-  @is_waiting = false
+  (@is_waiting, @is_stepping) = (false, false)
 }
 
 pub fn jump_to(moment: F64) {
@@ -73,11 +76,15 @@ pub fn play_or_pause() {
   head_for(@length)
 }
 
-pub fn step_forward() { step_to(@time.floor() + 1.0) }
+// A press counts from where the last one is heading, even if the film hasn't got there yet.
+live step_origin = if @is_stepping { @goal } else { @time }
 
-pub fn step_back() { step_to(@time.ceil() - 1.0) }
+pub fn step_forward() { step_to(@step_origin.floor() + 1.0) }
+
+pub fn step_back() { step_to(@step_origin.ceil() - 1.0) }
 
 // With stills there's no move to watch, so it only waits if the first caption hasn't been shown.
 fn step_to(moment: F64) {
   if prefers_stills() and not @is_waiting { jump_to(moment) } else { head_for(moment) }
+  @is_stepping = true
 }
