@@ -1,3 +1,4 @@
+import random
 import test_tabs { BrowserTab, css, wait }
 import ./steps { decide_all, dial, friends, open_count }
 import ./survey
@@ -151,13 +152,18 @@ fn get_to(tab: BrowserTab, start: Start) {
   }
 }
 
-type Presses = List<(Press, Gap)> where 1 <= it.size <= 10
-
-test "every press is one step, however soon it comes" (start: Start, presses: Presses) {
+// Each run draws every frame of a film, so there are only a few from each start.
+test "every press is one step, however soon it comes" {
   set_time_limit(120s)
 
+  run = each(0..25)
+  var rng = random.new(run), presses = List<(Press, Gap)>()
+  for _ in 0..=rng.below(10) {
+    presses.push((Press.all[rng.below(Press.all.size)], Gap.all[rng.below(Gap.all.size)]))
+  }
+
   tab = finished_circle()
-  get_to(tab, start)
+  get_to(tab, Start.all[run % Start.all.size])
   expect_every_press_counts(tab, presses)
 }
 
