@@ -91,6 +91,20 @@ test "a damaged record doesn't stop the page" {
   expect tied(tab) == ["7₄ endless"]
 }
 
+fn heading(tab: BrowserTab) -> List<Text> { tab.texts(css(".cabinet header p")) }
+
+test "a knot's name that the page doesn't know is passed over" {
+  tab = friends("313")
+  tab.store(:local, "record", `{"wins":3,"losses":5,"tied":["stevedore","granny"]}`)
+  tab.reload()
+  expect heading(tab) == ["1 of the 14 simplest knots tied", "Against the page: 3 won, 5 lost"]
+
+  decide_all(tab, "oououoo")
+  tab.reload()
+  expect heading(tab) == ["2 of the 14 simplest knots tied", "Against the page: 3 won, 5 lost"]
+  expect tied(tab) == ["3₁ trefoil", "6₁ stevedore"]
+}
+
 test "a score that's been edited to the largest number doesn't stop the page" {
   tab = open_board("313", ["Sharp", "Your opponent"])
   wins = each(0, 1)
