@@ -16,6 +16,8 @@ pub fn Record.has_score(self) -> Bool {
   @wins > 0 or @losses > 0
 }
 
+pub fn Record.has_tied(self, knot: Knot) -> Bool { @tied.has(knot) }
+
 fn Record.add(edit self, setup: Setup, winner: Side, knot: Knot?) {
   claim never panics
 
@@ -25,7 +27,7 @@ fn Record.add(edit self, setup: Setup, winner: Side, knot: Knot?) {
   claim @losses == counted(old @losses, is_scored and winner != setup.side)
 
   // No knot ever leaves the cabinet, and only the one that was tied comes in.
-  claim every kind: Knot { @tied.has(kind) == ((old @tied).has(kind) or knot == kind) }
+  claim every kind: Knot { @has_tied(kind) == (old @has_tied(kind) or knot == kind) }
 
   if knot is some(found) and not @tied.has(found) { @tied.push(found) }
   if setup.is_page(winner) { @losses = @losses.saturating_add(1) }
