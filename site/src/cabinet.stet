@@ -10,7 +10,7 @@ import ./rope_view { Rope }
 pub view Cabinet() {
   live is_suspense = play.game.is_over() and not playback.is_revealed
   live shown = if @is_suspense { record.earlier } else { record.latest }
-  live found = Knot.all.count(knot => @shown.has_tied(knot))
+  live found = Knot.all.count(knot => @shown.tied.has(knot))
 
   <section class="cabinet" aria-labelledby="cabinet">
     <header>
@@ -21,7 +21,7 @@ pub view Cabinet() {
       }
     </header>
     <ul>
-      for knot in Knot.all { <Specimen knot={knot} is_tied={@shown.has_tied(knot)}/> }
+      for knot in Knot.all { <Specimen knot={knot} is_tied={@shown.tied.has(knot)}/> }
     </ul>
   </section>
 }

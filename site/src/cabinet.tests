@@ -84,7 +84,7 @@ test "two tabs add to the same cabinet" {
 
 test "a damaged record doesn't stop the page" {
   tab = friends("313")
-  tab.store(:local, "record", `{"tied":["granny"]}`)
+  tab.store(:local, "record", each(`{"tied":["granny"]}`, `{"tied":[`))
   tab.reload()
   decide_all(tab, "ooooooo")
   tab.click("Skip")

@@ -16,8 +16,6 @@ pub fn Record.has_score(self) -> Bool {
   @wins > 0 or @losses > 0
 }
 
-pub fn Record.has_tied(self, knot: Knot) -> Bool { @tied.has(knot) }
-
 fn Record.add(edit self, setup: Setup, winner: Side, knot: Knot?) {
   claim never panics
 
@@ -27,7 +25,7 @@ fn Record.add(edit self, setup: Setup, winner: Side, knot: Knot?) {
   claim @losses == counted(old @losses, is_scored and winner != setup.side)
 
   // No knot ever leaves the cabinet, and only the one that was tied comes in.
-  claim every kind: Knot { @has_tied(kind) == (old @has_tied(kind) or knot == kind) }
+  claim every kind: Knot { @tied.has(kind) == ((old @tied).has(kind) or knot == kind) }
 
   if knot is some(found) and not @tied.has(found) { @tied.push(found) }
   if setup.is_page(winner) { @losses = @losses.saturating_add(1) }
@@ -38,7 +36,17 @@ spec fn counted(count: Int, is_one_more: Bool) -> Int {
   if is_one_more { min(count + 1, Int.max_value()) } else { count }
 }
 
-live saved = storage.slot("record", Record {})
+// A saved record whose knots are still just names, some of which this page may not know.
+data Unsifted { tied: List<Text> = [], rest: json.Unknown }
+Unsifted is Json
+
+fn from_text(text: Str) -> Record? {
+  var unsifted = try json.try_decode<Unsifted>(text)
+  unsifted.tied.retain(name => Knot.from_name(name) is not none)
+  json.try_decode<Record>(json.encode(unsifted))
+}
+
+live saved = storage.slot("record", Record {}, from_text: from_text)
 
 pub live latest = @saved.value
 

@@ -10,12 +10,12 @@ fn Name.text(self) -> Text {
 test "no saved name costs a score or a knot" (wins: Int, losses: Int, names: [Name], next: Knot) {
   tied = names.map(name => name.text())
   text = "\{\"wins\":{wins},\"losses\":{losses},\"tied\":{json.encode(tied)}}"
-  var record = json.decode<Record>(text)
-  expect Knot.all.all(knot => record.has_tied(knot) == tied.has(knot.name))
+  var record = from_text(text) else panic("it can't be read")
+  expect Knot.all.all(knot => record.tied.has(knot) == tied.has(knot.name))
 
   // Nor when it's saved again after another game.
   record.add(Setup { rival: :friend }, :knot, next)
-  record = json.decode<Record>(json.encode(record))
+  record = from_text(json.encode(record)) else panic("it can't be read again")
   expect (record.wins, record.losses) == (wins, losses)
-  expect Knot.all.all(knot => record.has_tied(knot) == (tied.has(knot.name) or knot == next))
+  expect Knot.all.all(knot => record.tied.has(knot) == (tied.has(knot.name) or knot == next))
 }
