@@ -48,7 +48,7 @@ view Peg(ring: Ring, braid: Braid, at: Int) {
   <button
     class="peg plain"
     class.decided={@way is not none}
-    class.latest={play.round.last_turn?.at == at}
+    class.latest={play.round.last_turn()?.at == at}
     class.lifted={@is_selected and play.draft.preview is not none}
     data-side={@lock_owner?.name}
     style.left="{50.0 + @place.x / 10.0}%"

@@ -21,7 +21,7 @@ view Prompt() {
   <h2 data-side={@mover.name}>{words.whose_turn(@setup, @mover)}</h2>
   if play.draft.lock is some(lock) {
     <p>"Crossing {lock + 1} will be locked. Now pick another to decide."</p>
-  } else if play.round.last_turn is some(turn) {
+  } else if play.round.last_turn() is some(turn) {
     <p>{words.turn_taken(@setup.name_of(@mover.other()), turn)}</p>
   } else if play.is_players_turn {
     <p>"Pick a numbered crossing, and send its strand over or under."</p>

@@ -25,7 +25,7 @@ pub view Picture(film: Film) {
 pub view Caption(film: Film) {
   live number = playback.time.floor().to_int_clamped() + 1
 
-  if playback.is_waiting and play.round.last_turn is some(turn) {
+  if playback.is_waiting and play.round.last_turn() is some(turn) {
     <h2>"Now pull…"</h2>
     <p>{words.turn_taken(play.round.setup.name_of(play.game.mover.other()), turn)}</p>
   } else if playback.is_at_end {

@@ -1,7 +1,6 @@
 // The game on the table, and the turn that's being put together.
 import router
 import storage
-import extra/undo
 import ./braid { Way }
 import ./deal
 import ./game { Side, Turn }
@@ -22,14 +21,11 @@ pub var round = first_round(@saved_setup.value)
 pub var draft = Draft {}
 pub var hint: Hint? = none
 
-// The round as it stood before each turn that a person took.
-var history = undo.History<Round>.new()
-
 pub live game = @round.game
 pub live board = @round.board
 pub live is_pages_turn = @round.is_pages_turn()
 pub live is_players_turn = @round.is_players_turn()
-pub live can_undo = not @game.is_over() and @history.can_undo()
+pub live can_undo = @round.can_take_back()
 
 fn first_round(setup: Setup) -> Round {
   linked = deal.by_code(router.query("board") else "")
@@ -48,7 +44,6 @@ pub fn swap_sides() {
 
 fn begin(fresh: Round) {
   @round = fresh
-  @history.clear()
   clear_draft()
   @saved_setup.set(fresh.setup)
 }
@@ -100,7 +95,6 @@ pub fn decide(way: Way) {
   turn = Turn { at, way, lock: @draft.lock }
   before = @round
   if before.is_pages_turn() or not before.game.allows(turn) { return }
-  @history.record(before)
   move_on(before.after(turn))
 }
 
@@ -117,7 +111,7 @@ fn clear_draft() {
 
 pub fn undo_turn() {
   if not @can_undo { return }
-  @history.undo(edit @round)
+  @round = @round.taken_back()
   clear_draft()
 }
 

@@ -12,7 +12,7 @@ pub type Round {
   pub readonly setup: Setup,
   pub readonly board: Braid,
   pub readonly game: Game,
-  pub readonly last_turn: Turn? = none,
+  pub readonly turns: List<Turn> = [],
 }
   // Wherever the board came from, it's one that might have been dealt, and the game stays on it.
   claim deal.is_as_promised(@board)
@@ -30,6 +30,8 @@ pub fn Round.new(board: Braid, setup: Setup) -> Round {
 // A new game on the same board.
 pub fn Round.again(self, setup: Setup) -> Round { Round(@board, setup) }
 
+pub fn Round.last_turn(self) -> Turn? { @turns.last() }
+
 pub fn Round.is_pages_turn(self) -> Bool {
   claim result == (not @game.is_over() and @setup.rival != :friend and @game.mover != @setup.side)
 
@@ -42,7 +44,7 @@ pub fn Round.is_players_turn(self) -> Bool { not @game.is_over() and not @is_pag
 pub fn Round.after(self, turn: Turn) -> Round {
   proved require not @is_pages_turn()
   require @game.allows(turn)
-  claim result.last_turn == turn and is_one_turn_on(self, result)
+  claim result.last_turn() == turn and is_one_turn_on(self, result)
 
   @moved_on(turn)
 }
@@ -66,12 +68,27 @@ pub fn Round.answered(self, seed: Int) -> Round {
 fn Round.moved_on(self, turn: Turn) -> Round {
   require @game.allows(turn)
 
-  Round { ..self, game: @game.after(turn), last_turn: turn }
+  Round { ..self, game: @game.after(turn), turns: @turns + [turn] }
+}
+
+// Taking back undoes a person's last turn, along with any answer that the page has made to it.
+fn Round.turns_to_undo(self) -> Int {
+  if @setup.is_page(@game.mover.other()) { 2 } else { 1 }
+}
+
+pub fn Round.can_take_back(self) -> Bool { not @game.is_over() and @turns.size >= @turns_to_undo() }
+
+pub fn Round.taken_back(self) -> Round {
+  require @can_take_back()
+
+  var round = @again(@setup)
+  for turn in @turns[..@turns.size - @turns_to_undo()] { round = round.moved_on(turn) }
+  round
 }
 
 // The same players have got one legal turn further, and that's the turn that's reported.
 pub spec fn is_one_turn_on(before: Round, after: Round) -> Bool {
-  turn = after.last_turn else return false
+  turn = after.last_turn() else return false
   after.setup == before.setup and before.game.allows(turn) and after.game == before.game.after(turn)
 }
 
