@@ -30,6 +30,28 @@ pub fn Round.new(board: Braid, setup: Setup) -> Round {
 // A new game on the same board.
 pub fn Round.again(self, setup: Setup) -> Round { Round(@board, setup) }
 
+// The round after these turns, or none if one of them isn't fair.
+pub fn Round.replayed(board: Braid, setup: Setup, turns: [Turn]) -> Round? {
+  proved require deal.is_as_promised(board)
+
+  var round = Round(board, setup)
+  for turn in turns {
+    if not round.accepts(turn) { return none }
+    round = round.moved_on(turn)
+  }
+
+  round
+}
+
+// A turn that's said to be the page's can't be one that throws away a win that it would have seen.
+fn Round.accepts(self, turn: Turn) -> Bool {
+  if not @game.allows(turn) { return false }
+  skill = @setup.rival.skill else return true
+  if not @is_pages_turn() or @game.braid.open_count() > skill.foresight { return true }
+  winning = solver.first_winning(@game, [turn] + @game.turns())
+  winning is none or winning == turn
+}
+
 pub fn Round.last_turn(self) -> Turn? { @turns.last() }
 
 pub fn Round.is_pages_turn(self) -> Bool {

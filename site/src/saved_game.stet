@@ -1,0 +1,24 @@
+// What a tab keeps of its game. It holds turns and never a position, so the only way back to the
+// table is to play them again by the rules.
+import json { Json }
+import ./braid { Braid }
+import ./deal
+import ./game { Turn }
+import ./round { Round }
+import ./setup { Setup }
+
+pub data SavedGame { board: Text, setup: Setup, turns: List<Turn> }
+SavedGame is Json
+
+pub fn SavedGame.new(round: Round) -> SavedGame {
+  SavedGame { board: deal.code(round.board), setup: round.setup, turns: round.turns }
+}
+
+// Returns none unless it's an unfinished game on this board, and was played fairly.
+pub fn SavedGame.resume(self, board: Braid) -> Round? {
+  proved require deal.is_as_promised(board)
+
+  if @board != deal.code(board) { return none }
+  round = try Round.replayed(board, @setup, @turns)
+  if round.game.is_over() { none } else { round }
+}

@@ -1,0 +1,66 @@
+import random
+import ./model
+import ./setup { Rival }
+
+fn board(code: Str) -> Braid { deal.by_code(code) else panic("no such board") }
+
+fn over(at: Int, lock: Int? = none) -> Turn { Turn { at, way: :over, lock } }
+
+fn between_friends(turns: [Turn]) -> SavedGame {
+  SavedGame { ..SavedGame(Round(board("313"), Setup { rival: :friend })), turns }
+}
+
+test "a game comes back as it stood after any turn but its last" (setup: Setup, seed: u16) {
+  var rng = random.new(seed), round = Round(deal.pick(setup.size, none, seed), setup)
+  while not round.game.is_over() {
+    expect json.decode<SavedGame>(json.encode(SavedGame(round))).resume(round.board) == round
+
+    // Most turns in the list use the lock, so it's often kept on purpose.
+    keeps_lock = rng.chance(0.6)
+    turns = round.game.turns().filter(turn => not keeps_lock or turn.lock is none)
+    if round.is_pages_turn() {
+      round = round.answered(seed)
+    } else {
+      round = round.after(turns[rng.below(turns.size)])
+    }
+  }
+
+  expect SavedGame(round).resume(round.board) is none
+}
+
+test "a game only comes back on its own board" {
+  expect between_friends([over(0)]).resume(board("313")) is not none
+  expect between_friends([over(0)]).resume(board("2122")) is none
+}
+
+test "turns that break a rule are refused" {
+  unfair: List<List<Turn>> = [
+    [over(-1)],
+    [over(7)],
+    [over(Int.max_value())],
+    [over(0), over(0)],
+    [over(0, lock: 0)],
+    [over(0, lock: 7)],
+    [over(0), over(1, lock: 0)],
+    [over(0, lock: 3), over(3)],
+    [over(0, lock: 3), over(1, lock: 3)],
+    [over(0, lock: 6), over(1), over(2, lock: 6)],
+    [over(0), over(1), over(2), over(3), over(4), over(5, lock: 6)],
+  ]
+
+  for turns in unfair { expect between_friends(turns).resume(board("313")) is none }
+}
+
+test "a saved game can't have the page throw away a win that it would have seen" {
+  set_time_limit(120s)
+
+  rival = each(Rival.gentle, Rival.sharp, Rival.friend)
+  opening = Round(board("2122"), Setup { rival, side: :circle, starter: :rival })
+  turns = opening.game.turns().filter(turn => turn.lock is none)
+  blunders = turns.filter(turn => model.mover_wins(opening.game.after(turn)))
+  expect 0 < blunders.size < turns.size
+  for turn in turns {
+    resumed = SavedGame { ..SavedGame(opening), turns: [turn] }.resume(opening.board)
+    expect (resumed is none) == (rival == :sharp and blunders.has(turn))
+  }
+}
