@@ -7,17 +7,21 @@ import ./game { Side, Turn }
 import ./opponent { Hint }
 import ./record
 import ./round { Round }
+import ./saved_game { SavedGame }
 import ./setup { Setup }
 
 // Long enough to see one's own turn land before the page answers it.
 const thinking_time = 900ms
 
+const game_key = "game"
+
 // Nothing in a draft is part of the game until a way is chosen.
 pub data Draft { selected: Int? = none, lock: Int? = none, preview: Way? = none }
 
 live saved_setup = storage.slot("setup", Setup {})
+live kept = storage.slot<SavedGame?>(game_key, none, area: :session)
 
-pub var round = first_round(@saved_setup.value)
+pub var round = first_round(@saved_setup.value, @kept.value)
 pub var draft = Draft {}
 pub var hint: Hint? = none
 
@@ -27,8 +31,9 @@ pub live is_pages_turn = @round.is_pages_turn()
 pub live is_players_turn = @round.is_players_turn()
 pub live can_undo = @round.can_take_back()
 
-fn first_round(setup: Setup) -> Round {
+fn first_round(setup: Setup, saved: SavedGame?) -> Round {
   linked = deal.by_code(router.query("board") else "")
+  if linked is some(named) and saved?.resume(named) is some(resumed) { return resumed }
   Round(linked else deal.pick(setup.size, none, roll()), setup)
 }
 
@@ -42,8 +47,28 @@ pub fn swap_sides() {
   begin(@round.again(Setup { ..@round.setup, side: @round.setup.side.other() }))
 }
 
+fn set_round(next: Round) {
+  @round = next
+  save_round()
+}
+
+// The last save is removed first, so that it can't bring back an older position if this one fails.
+fn save_round() {
+  _ = Storage.set(:session, game_key, none)
+  if not @game.is_over() { @kept.set(SavedGame(@round)) }
+}
+
+// A game is saved before its first turn, since another tab may change the saved setup. Back can
+// also show this page again without loading it, after the tab has saved another board's game.
+task save_when_shown {
+  loop {
+    save_round()
+    await Window.wait_for(["pageshow"])
+  }
+}
+
 fn begin(fresh: Round) {
-  @round = fresh
+  set_round(fresh)
   clear_draft()
   @saved_setup.set(fresh.setup)
 }
@@ -99,7 +124,7 @@ pub fn decide(way: Way) {
 }
 
 fn move_on(next: Round) {
-  @round = next
+  set_round(next)
   clear_draft()
   if @game.is_over() { record.add_game(@round.setup, @game) }
 }
@@ -111,7 +136,7 @@ fn clear_draft() {
 
 pub fn undo_turn() {
   if not @can_undo { return }
-  @round = @round.taken_back()
+  set_round(@round.taken_back())
   clear_draft()
 }
 
