@@ -118,5 +118,5 @@ test "following the hints beats the sharp page" {
 
   tab.click("Skip")
   expect tab.is_visible("You win.")
-  expect tab.is_visible("Against the page: 1 won, 0 lost")
+  expect tab.is_visible("Against the page: 1 won (1 with help), 0 lost")
 }

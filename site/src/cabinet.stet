@@ -6,6 +6,7 @@ import ./playback
 import ./pull
 import ./record
 import ./rope_view { Rope }
+import ./words
 
 pub view Cabinet() {
   live is_suspense = play.game.is_over() and not playback.is_revealed
@@ -17,7 +18,7 @@ pub view Cabinet() {
       <h2 id="cabinet">"Your knot cabinet"</h2>
       <p class="muted">"{@found} of the {Knot.all.size} simplest knots tied"</p>
       if @shown.has_score() {
-        <p class="muted tally">"Against the page: {@shown.wins} won, {@shown.losses} lost"</p>
+        <p class="muted tally">{words.score(@shown.wins, @shown.helped_wins(), @shown.losses)}</p>
       }
     </header>
     <ul>

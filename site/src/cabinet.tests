@@ -18,7 +18,7 @@ test "a knot goes in the cabinet when it's been shown, and only once" {
   tab.click("Skip")
   expect dial(tab)[2] == "The endless knot"
   expect tab.texts(css(".cabinet header p")) == ["1 of the 14 simplest knots tied"]
-  expect tab.stored(:local, "record") == `{"wins":0,"losses":0,"tied":["endless"]}`
+  expect tab.stored(:local, "record") == `{"wins":0,"helped":0,"losses":0,"tied":["endless"]}`
 }
 
 test "leaving before the film ends loses nothing" {

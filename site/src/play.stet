@@ -126,7 +126,7 @@ pub fn decide(way: Way) {
 fn move_on(next: Round) {
   set_round(next)
   clear_draft()
-  if @game.is_over() { record.add_game(@round.setup, @game) }
+  if @game.is_over() { record.add_game(@round) }
 }
 
 fn clear_draft() {
@@ -144,7 +144,9 @@ pub fn undo_turn() {
 pub fn ask_for_hint() {
   if not @is_players_turn { return }
   @draft.lock = none
-  @hint = opponent.hint(@game)
+  given = opponent.hint(@game)
+  set_round(@round.hinted(given))
+  @hint = given
 }
 
 // Whose lock is on this crossing, counting one that's only drafted.

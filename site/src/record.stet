@@ -1,12 +1,19 @@
 // What this browser remembers of finished games.
 import json { Json }
 import storage
-import ./game { Game, Side }
+import ./game { Side }
 import ./knots { Knot }
+import ./round { Round }
 import ./setup { Setup }
 
 // Only games against the page count as wins and losses.
-pub data Record { wins: Int = 0, losses: Int = 0, tied: List<Knot> = [] }
+pub type Record {
+  pub readonly wins: Int = 0,
+  helped: Int = 0,
+  pub readonly losses: Int = 0,
+  pub readonly tied: List<Knot> = [],
+}
+
 Record is Json
 
 // A record is read from the browser's storage, so these have to cope with any numbers at all.
@@ -16,7 +23,16 @@ pub fn Record.has_score(self) -> Bool {
   @wins > 0 or @losses > 0
 }
 
-fn Record.add(edit self, setup: Setup, winner: Side, knot: Knot?) {
+// How many of the wins were helped.
+pub fn Record.helped_wins(self) -> Int {
+  claim never panics
+  claim result == 0 or 0 < result <= @wins
+  claim if 0 <= @helped <= @wins { result == @helped }
+
+  max(0, min(@helped, @wins))
+}
+
+fn Record.add(edit self, setup: Setup, winner: Side, knot: Knot?, is_helped: Bool) {
   claim never panics
 
   // A game against the page adds one to its own column, if there's room, and changes no other.
@@ -24,12 +40,19 @@ fn Record.add(edit self, setup: Setup, winner: Side, knot: Knot?) {
   claim @wins == counted(old @wins, is_scored and winner == setup.side)
   claim @losses == counted(old @losses, is_scored and winner != setup.side)
 
+  // Only a helped win against the page adds to the helped wins.
+  spec is_helped_win = is_scored and winner == setup.side and is_helped
+  claim if old @wins >= 0 { @helped_wins() == counted(old @helped_wins(), is_helped_win) }
+
   // No knot ever leaves the cabinet, and only the one that was tied comes in.
   claim every kind: Knot { @tied.has(kind) == ((old @tied).has(kind) or knot == kind) }
 
   if knot is some(found) and not @tied.has(found) { @tied.push(found) }
   if setup.is_page(winner) { @losses = @losses.saturating_add(1) }
-  if setup.is_page(winner.other()) { @wins = @wins.saturating_add(1) }
+  if setup.is_page(winner.other()) {
+    @helped = @helped_wins().saturating_add(if is_helped { 1 } else { 0 })
+    @wins = @wins.saturating_add(1)
+  }
 }
 
 spec fn counted(count: Int, is_one_more: Bool) -> Int {
@@ -53,9 +76,9 @@ pub live latest = @saved.value
 // The record as it stood before this tab's last game, which gives nothing away about that game.
 pub var earlier = Record {}
 
-pub fn add_game(setup: Setup, finished: Game) {
-  winner = finished.winner() else panic("the game isn't over")
-  knot = knots.identify(finished.braid)
+pub fn add_game(finished: Round) {
+  winner = finished.game.winner() else panic("the game isn't over")
+  knot = knots.identify(finished.game.braid)
   @earlier = @latest
-  @saved.change(record => record.add(setup, winner, knot))
+  @saved.change(record => record.add(finished.setup, winner, knot, finished.is_helped))
 }

@@ -14,7 +14,7 @@ test "no saved name costs a score or a knot" (wins: Int, losses: Int, names: [Na
   expect Knot.all.all(knot => record.tied.has(knot) == tied.has(knot.name))
 
   // Nor when it's saved again after another game.
-  record.add(Setup { rival: :friend }, :knot, next)
+  record.add(Setup { rival: :friend }, :knot, next, false)
   record = from_text(json.encode(record)) else panic("it can't be read again")
   expect (record.wins, record.losses) == (wins, losses)
   expect Knot.all.all(knot => record.tied.has(knot) == (tied.has(knot.name) or knot == next))

@@ -3,7 +3,7 @@
 import ./braid { Braid }
 import ./deal
 import ./game { Game, Turn }
-import ./opponent
+import ./opponent { Hint }
 import ./setup { Rival, Setup }
 import ./solver
 
@@ -13,6 +13,8 @@ pub type Round {
   pub readonly board: Braid,
   pub readonly game: Game,
   pub readonly turns: List<Turn> = [],
+  // Whether a turn has been taken back, or a hint has given something away.
+  pub readonly is_helped: Bool = false,
 }
   // Wherever the board came from, it's one that might have been dealt, and the game stays on it.
   claim deal.is_as_promised(@board)
@@ -31,7 +33,7 @@ pub fn Round.new(board: Braid, setup: Setup) -> Round {
 pub fn Round.again(self, setup: Setup) -> Round { Round(@board, setup) }
 
 // The round after these turns, or none if one of them isn't fair.
-pub fn Round.replayed(board: Braid, setup: Setup, turns: [Turn]) -> Round? {
+pub fn Round.replayed(board: Braid, setup: Setup, turns: [Turn], is_helped: Bool) -> Round? {
   proved require deal.is_as_promised(board)
 
   var round = Round(board, setup)
@@ -40,7 +42,7 @@ pub fn Round.replayed(board: Braid, setup: Setup, turns: [Turn]) -> Round? {
     round = round.moved_on(turn)
   }
 
-  round
+  Round { ..round, is_helped }
 }
 
 // A turn that's said to be the page's can't be one that throws away a win that it would have seen.
@@ -87,7 +89,7 @@ pub fn Round.answered(self, seed: Int) -> Round {
   @moved_on(opponent.choose(@game, skill, seed))
 }
 
-fn Round.moved_on(self, turn: Turn) -> Round {
+fn Round.moved_on(take self, turn: Turn) -> Round {
   require @game.allows(turn)
 
   Round { ..self, game: @game.after(turn), turns: @turns + [turn] }
@@ -105,7 +107,11 @@ pub fn Round.taken_back(self) -> Round {
 
   var round = @again(@setup)
   for turn in @turns[..@turns.size - @turns_to_undo()] { round = round.moved_on(turn) }
-  round
+  Round { ..round, is_helped: true }
+}
+
+pub fn Round.hinted(self, hint: Hint) -> Round {
+  Round { ..self, is_helped: @is_helped or hint is not :too_early }
 }
 
 // The same players have got one legal turn further, and that's the turn that's reported.

@@ -1,28 +1,12 @@
 // Whole games against the page. Each of its turns is read off the screen, and judged by the model.
 import random
-import test_tabs { BrowserTab, wait }
+import test_tabs { wait }
 import ./deal
 import ./game { Side }
 import ./model
-import ./steps { dial, open_board }
+import ./steps { dial, enter, open_board, reported_turn }
 
 with test_tabs
-
-// Reads a sentence such as "The page put crossing 3 over, and locked crossing 5."
-fn reported_turn(tab: BrowserTab) -> Turn {
-  sentence = dial(tab)[1]
-  numbers = sentence.replace(".", "").words().list().filter_map(word => word.to_int())
-  Turn {
-    at: numbers[0] - 1,
-    way: if sentence.contains("over") { :over } else { :under },
-    lock: numbers.get(1).map(number => number - 1),
-  }
-}
-
-fn enter(tab: BrowserTab, turn: Turn) {
-  if turn.lock is some(at) { steps.lock(tab, at + 1) }
-  steps.decide(tab, turn.at + 1, turn.way.label)
-}
 
 // A turn of the page's, from a position that it could win.
 data Chance { undecided: Int, is_taken: Bool, needed_lock: Bool }

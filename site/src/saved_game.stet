@@ -7,11 +7,16 @@ import ./game { Turn }
 import ./round { Round }
 import ./setup { Setup }
 
-pub data SavedGame { board: Text, setup: Setup, turns: List<Turn> }
+pub data SavedGame { board: Text, setup: Setup, turns: List<Turn>, is_helped: Bool }
 SavedGame is Json
 
 pub fn SavedGame.new(round: Round) -> SavedGame {
-  SavedGame { board: deal.code(round.board), setup: round.setup, turns: round.turns }
+  SavedGame {
+    board: deal.code(round.board),
+    setup: round.setup,
+    turns: round.turns,
+    is_helped: round.is_helped,
+  }
 }
 
 // Returns none unless it's an unfinished game on this board, and was played fairly.
@@ -19,6 +24,6 @@ pub fn SavedGame.resume(self, board: Braid) -> Round? {
   proved require deal.is_as_promised(board)
 
   if @board != deal.code(board) { return none }
-  round = try Round.replayed(board, @setup, @turns)
+  round = try Round.replayed(board, @setup, @turns, @is_helped)
   if round.game.is_over() { none } else { round }
 }

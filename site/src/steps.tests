@@ -1,5 +1,6 @@
 // Steps and questions that the page tests share.
 import test_tabs { BrowserTab, css, open_tab, role, wait }
+import ./game { Turn }
 
 // Opens a board, after pressing these buttons in the New game form.
 pub fn open_board(code: Str, choices: [Str]) -> BrowserTab {
@@ -38,6 +39,22 @@ pub fn play_out_carelessly(tab: BrowserTab) {
     tab.click("Over")
     wait(1s)
   }
+}
+
+// Reads a sentence such as "The page put crossing 3 over, and locked crossing 5."
+pub fn reported_turn(tab: BrowserTab) -> Turn {
+  sentence = dial(tab)[1]
+  numbers = sentence.replace(".", "").words().list().filter_map(word => word.to_int())
+  Turn {
+    at: numbers[0] - 1,
+    way: if sentence.contains("over") { :over } else { :under },
+    lock: numbers.get(1).map(number => number - 1),
+  }
+}
+
+pub fn enter(tab: BrowserTab, turn: Turn) {
+  if turn.lock is some(at) { lock(tab, at + 1) }
+  decide(tab, turn.at + 1, turn.way.label)
 }
 
 pub fn dial(tab: BrowserTab) -> List<Text> { tab.texts(css(".dial h2, .dial p")) }

@@ -16,6 +16,11 @@ pub fn victory(setup: Setup, winner: Side) -> Text {
   if is_you(setup, winner) { "You win" } else { "{setup.name_of(winner)} wins" }
 }
 
+pub fn score(wins: Int, helped_wins: Int, losses: Int) -> Text {
+  help = if helped_wins > 0 { " ({helped_wins} with help)" } else { "" }
+  "Against the page: {wins} won{help}, {losses} lost"
+}
+
 pub fn turn_taken(who: Str, turn: Turn) -> Text {
   choice = "{who} put crossing {turn.at + 1} {turn.way.name}"
   lock = turn.lock else return "{choice}."
