@@ -19,11 +19,14 @@ pub type Round {
   // Wherever the board came from, it's one that might have been dealt, and the game stays on it.
   claim deal.is_as_promised(@board)
   claim @game.braid.has_shape_of(@board)
+  // Whatever was saved, the position is the one that fair turns have led to.
+  claim reached(@board, @setup, @turns) == @game
 
 pub fn Round.new(board: Braid, setup: Setup) -> Round {
   proved require deal.is_as_promised(board)
   claim result.setup == setup and result.board == board and result.game.braid == board
   claim (result.game.mover == setup.side) == (setup.starter == :you)
+  claim result.turns.is_empty() and not result.is_helped
 
   game = Game.start(board, setup.first_mover()) else panic("only single loops are dealt")
   Round { setup, board, game }
@@ -35,9 +38,19 @@ pub fn Round.again(self, setup: Setup) -> Round { Round(@board, setup) }
 // The round after these turns, or none if one of them isn't fair.
 pub fn Round.replayed(board: Braid, setup: Setup, turns: [Turn], is_helped: Bool) -> Round? {
   proved require deal.is_as_promised(board)
+  claim (result is none) == (reached(board, setup, turns) is none)
+  claim if result is some(round) {
+    round.board == board
+      and round.setup == setup
+      and round.turns == turns
+      and round.is_helped == is_helped
+  }
 
   var round = Round(board, setup)
-  for turn in turns {
+  for at, turn in turns {
+    invariant round.board == board and round.setup == setup and round.turns == turns[..at]
+
+    proof is_fair_throughout(board, setup, turns, at + 1)
     if not round.accepts(turn) { return none }
     round = round.moved_on(turn)
   }
@@ -47,11 +60,12 @@ pub fn Round.replayed(board: Braid, setup: Setup, turns: [Turn], is_helped: Bool
 
 // A turn that's said to be the page's can't be one that throws away a win that it would have seen.
 fn Round.accepts(self, turn: Turn) -> Bool {
+  claim result == is_fair(@setup, @game, turn)
+
   if not @game.allows(turn) { return false }
   skill = @setup.rival.skill else return true
   if not @is_pages_turn() or @game.braid.open_count() > skill.foresight { return true }
-  winning = solver.first_winning(@game, [turn] + @game.turns())
-  winning is none or winning == turn
+  not solver.can_win(@game.after(turn)) or not solver.can_win(@game)
 }
 
 pub fn Round.last_turn(self) -> Turn? { @turns.last() }
@@ -91,7 +105,9 @@ pub fn Round.answered(self, seed: Int) -> Round {
 
 fn Round.moved_on(take self, turn: Turn) -> Round {
   require @game.allows(turn)
+  proved require is_fair(@setup, @game, turn)
 
+  prove (@turns + [turn])[..@turns.size] == @turns
   Round { ..self, game: @game.after(turn), turns: @turns + [turn] }
 }
 
@@ -104,20 +120,66 @@ pub fn Round.can_take_back(self) -> Bool { not @game.is_over() and @turns.size >
 
 pub fn Round.taken_back(self) -> Round {
   require @can_take_back()
+  claim result.is_helped and result.setup == @setup and result.board == @board
+  claim result.turns.size < @turns.size and result.turns == @turns[..result.turns.size]
 
   var round = @again(@setup)
-  for turn in @turns[..@turns.size - @turns_to_undo()] { round = round.moved_on(turn) }
+  for at in 0..@turns.size - @turns_to_undo() {
+    invariant round.board == @board and round.setup == @setup and round.turns == @turns[..at]
+
+    proof is_fair_throughout(@board, @setup, @turns, at + 1)
+    round = round.moved_on(@turns[at])
+  }
+
   Round { ..round, is_helped: true }
 }
 
 pub fn Round.hinted(self, hint: Hint) -> Round {
+  claim if hint is :too_early {
+    result == self
+  } else {
+    result.is_helped and result.turns == @turns
+  }
+
   Round { ..self, is_helped: @is_helped or hint is not :too_early }
 }
 
-// The same players have got one legal turn further, and that's the turn that's reported.
+// The same players have got one legal turn further, and that's the turn that's reported. A turn
+// neither counts as help nor washes it off.
 pub spec fn is_one_turn_on(before: Round, after: Round) -> Bool {
   turn = after.last_turn() else return false
-  after.setup == before.setup and before.game.allows(turn) and after.game == before.game.after(turn)
+  after.setup == before.setup
+    and after.turns == before.turns + [turn]
+    and after.is_helped == before.is_helped
+    and before.game.allows(turn)
+    and after.game == before.game.after(turn)
+}
+
+// The position after these turns, or none if one of them isn't fair.
+pub spec fn reached(board: Braid, setup: Setup, turns: [Turn]) -> Game? {
+  require deal.is_as_promised(board)
+
+  last = turns.last() else return Game.start(board, setup.first_mover())
+  before = try reached(board, setup, turns[..turns.size - 1])
+  if is_fair(setup, before, last) { before.after(last) } else { none }
+}
+
+pub spec fn is_fair(setup: Setup, game: Game, turn: Turn) -> Bool {
+  must_win = setup.is_page(game.mover)
+    and are_few(game.braid.open_count(), setup.rival)
+    and solver.is_won(game)
+  if must_win { solver.is_winning(game, turn) } else { game.allows(turn) }
+}
+
+proof fn is_fair_throughout(board: Braid, setup: Setup, turns: [Turn], count: Int) {
+  require deal.is_as_promised(board) and 0 <= count <= turns.size
+  claim if reached(board, setup, turns) is not none {
+    reached(board, setup, turns[..count]) is not none
+  }
+
+  if count < turns.size {
+    is_fair_throughout(board, setup, turns[..turns.size - 1], count)
+  }
 }
 
 // What players are promised. The numbers are written out, so that a slip in the tables of rivals

@@ -22,8 +22,19 @@ pub fn SavedGame.new(round: Round) -> SavedGame {
 // Returns none unless it's an unfinished game on this board, and was played fairly.
 pub fn SavedGame.resume(self, board: Braid) -> Round? {
   proved require deal.is_as_promised(board)
+  claim if result is some(round) { round.board == board and SavedGame(round) == self }
+
+  // A finished game has been counted, so it must never come back.
+  claim if result is some(round) { not round.game.is_over() }
 
   if @board != deal.code(board) { return none }
   round = try Round.replayed(board, @setup, @turns, @is_helped)
   if round.game.is_over() { none } else { round }
+}
+
+// A reload never changes an unfinished game.
+pub proof fn comes_back(round: Round) {
+  require not round.game.is_over()
+  claim json.try_decode<SavedGame>(json.encode(SavedGame(round))) is some(saved)
+    and saved.resume(round.board) == round
 }
