@@ -107,7 +107,6 @@ fn Round.moved_on(take self, turn: Turn) -> Round {
   require @game.allows(turn)
   proved require is_fair(@setup, @game, turn)
 
-  prove (@turns + [turn])[..@turns.size] == @turns
   Round { ..self, game: @game.after(turn), turns: @turns + [turn] }
 }
 
