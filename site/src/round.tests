@@ -74,3 +74,23 @@ test "Gentle takes every win with four crossings left, and lets some go before t
   expect late.any(chance => chance.undecided == 4) and late.any(chance => chance.needed_lock)
   expect chances.any(chance => not chance.is_taken)
 }
+
+test "taking back goes to where the round stood before a person's last turn" (setup: Setup, seed: u16) {
+  var rng = random.new(seed), round = Round(deal.pick(setup.size, none, seed), setup)
+  var earlier = List<Round>()
+  while not round.game.is_over() {
+    expect round.can_take_back() == not earlier.is_empty()
+    if rng.chance(0.2) and earlier.pop() is some(before) {
+      round = round.taken_back()
+      expect round == Round { ..before, is_helped: true }
+    } else if round.is_pages_turn() {
+      round = round.answered(seed)
+    } else {
+      earlier.push(round)
+      turns = round.game.turns()
+      round = round.after(turns[rng.below(turns.size)])
+    }
+  }
+
+  expect not round.can_take_back()
+}

@@ -1,4 +1,6 @@
 import random
+import sim
+import ./braid { Way }
 import ./model
 import ./setup { Rival }
 
@@ -63,4 +65,19 @@ test "a saved game can't have the page throw away a win that it would have seen"
     resumed = SavedGame { ..SavedGame(opening), turns: [turn] }.resume(opening.board)
     expect (resumed is none) == (rival == :sharp and blunders.has(turn))
   }
+}
+
+// These are the hardest positions in opponent.tests, with the page to move.
+test "resuming the hardest games takes no more than two searches' work" {
+  (code, third, way) = each(("2414", 9, Way.under), ("24122", 7, Way.over))
+  turns = [
+    over(0),
+    Turn { at: 1, way: :under },
+    Turn { at: third, way },
+    Turn { at: third + 1, way },
+  ]
+  setup = Setup { side: :circle, rival: :sharp, starter: :rival }
+  round = Round.replayed(board(code), setup, turns, false) else panic("they're fair")
+  saved = SavedGame(round.answered(1))
+  expect sim.bytes_allocated(() => { _ = saved.resume(round.board) }) < 30_000_000
 }
