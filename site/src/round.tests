@@ -75,7 +75,10 @@ test "Gentle takes every win with four crossings left, and lets some go before t
   expect chances.any(chance => not chance.is_taken)
 }
 
-test "taking back goes to where the round stood before a person's last turn" (setup: Setup, seed: u16) {
+test "taking back goes to where the round stood before a person's last turn" (
+  setup: Setup,
+  seed: u16,
+) {
   var rng = random.new(seed), round = Round(deal.pick(setup.size, none, seed), setup)
   var earlier = List<Round>()
   while not round.game.is_over() {
