@@ -85,3 +85,29 @@ test "Sharp's first turn on the largest board stays short too" {
   game = start([2, 1, 1, 2, 1, 4], :knot)
   expect sim.bytes_allocated(() => { _ = choose(game, :sharp, 1) }) < search_budget
 }
+
+// A whole game of the page against itself, with turns such as "3o", or "3o5" to lock crossing 5.
+fn self_play(counts: [Int], first: Side, skill: Skill, seed: Int) -> Text {
+  var game = start(counts, first), turns = List<Text>()
+  while not game.is_over() {
+    turn = choose(game, skill, seed + turns.size)
+    lock = turn.lock.map(at => "{at + 1}") else ""
+    turns.push("{turn.at + 1}{turn.way.name.first_bytes(1)}{lock}")
+    game = game.after(turn)
+  }
+
+  turns.join(" ")
+}
+
+// These were recorded before the search was made to reach the first turn.
+test self_play {
+  [3, 1, 3], :knot, :sharp, 1             => "4u 1o 3u2 5o6 2u 6o 7o"
+  [2, 1, 2, 2], :circle, :sharp, 2        => "2u 1u 3o 5o6 4u7 6o 7u"
+  [2, 1, 2, 2], :knot, :gentle, 3         => "6u 3u 5u 7o2 1o4 2o 4u"
+  [2, 1, 1, 3, 2], :knot, :sharp, 4       => "4u 3o 8u9 1u 9u 6u2 5u 2u 7u"
+  [4, 1, 2, 2], :circle, :sharp, 5        => "7u 6u 5o 2o 1u3 4o9 3u 8o 9u"
+  [4, 1, 2, 2], :knot, :gentle, 6         => "3u 6u 7o 5u 4o 2u1 8u9 1o 9o"
+  [2, 2, 2, 1, 2, 2], :knot, :sharp, 7    => "7u 5o 9u 8o 6o 2u 3o4 1u10 4o 11o 10o"
+  [2, 4, 1, 4], :circle, :sharp, 8        => "10o 11o 9u 8o 7u 6u 4o 5u2 3o1 2o 1u"
+  [2, 1, 1, 2, 1, 4], :circle, :gentle, 9 => "5o 4o 9o 10o 3u 11u 1o 7u8 2o6 8o 6o"
+}
