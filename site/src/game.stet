@@ -35,6 +35,8 @@ pub type Game {
   claim if @locked is some(at) {
     0 <= at < @braid.crossings.size and @braid.crossings[at].is_open() and @braid.open_count() >= 2
   }
+  // Only the other player's lock can be standing, so they've used it.
+  claim @locked is none or not @waiter_has_lock
 
 // Returns none unless the board is a single loop.
 pub fn Game.start(board: Braid, first: Side) -> Game? {

@@ -4,6 +4,7 @@ import random
 import ./braid { Braid, Way }
 import ./fraction
 import ./game { Game, Side, Turn, fewest_for_lock }
+import ./outlook
 import ./solver
 
 // Once no more than `foresight` crossings are undecided, the page plays perfectly.
@@ -14,7 +15,7 @@ pub table Skill | foresight: Int {
 
 // The seed settles which of several equally good turns is played.
 pub fn choose(game: Game, skill: Skill, seed: Int) -> Turn {
-  require not game.is_over()
+  require not game.is_over() and game.braid.crossings.size <= outlook.most_crossings
   claim terminates
   claim never panics except ["deep recursion"]
   claim game.allows(result)
@@ -33,7 +34,7 @@ pub fn choose(game: Game, skill: Skill, seed: Int) -> Turn {
 pub type Hint = too_early | lost | play(Turn)
 
 pub fn hint(game: Game) -> Hint {
-  require not game.is_over()
+  require not game.is_over() and game.braid.crossings.size <= outlook.most_crossings
   claim terminates
   claim never panics except ["deep recursion"]
   claim (result is :too_early) == (game.braid.open_count() > 7)

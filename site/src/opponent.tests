@@ -49,9 +49,8 @@ test "a hint says when it's too early, when all is lost, and what wins" {
   expect hint(game) == :play(Turn { at: 1, way: :over })
 }
 
-// Each position that's tried is copied, so bytes measure a search's work, whatever the machine's
-// speed. The hardest ones below take about 10 million. If a search forgot what it had settled, the
-// first three would take from 87 to 176 million.
+// Copying is what would slow a search down in a browser, and bytes measure that whatever the
+// machine's speed. solver.tests counts the cords that it settles.
 const search_budget = 15_000_000
 
 test "searches that would be slow if they forgot stay short" {

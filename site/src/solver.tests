@@ -26,44 +26,39 @@ test "the last crossing is given the way that wins" {
   expect first_winning(game, game.turns()) == Turn { at: 2, way: :under }
 }
 
-test "it agrees with a model that only counts twists" (seed: Int, roll: u16, first: Side) {
+test "it agrees with a model that only counts twists" (
+  seed: Int,
+  roll: u16,
+  first: Side,
+  size: deal.BoardSize,
+) {
   set_time_limit(120s)
 
   var rng = random.new(seed)
-  var game = Game.start(deal.pick(:medium, none, roll), first) else panic("it's one loop")
+  var game = Game.start(deal.pick(size, none, roll), first) else panic("it's one loop")
   while not game.is_over() {
     // Most turns in the list use the lock, so it's often kept on purpose.
     keeps_lock = rng.chance(0.7)
     turns = game.turns().filter(turn => not keeps_lock or turn.lock is none)
     game = game.after(turns[rng.below(turns.size)])
-    if game.braid.open_count() <= 7 { expect can_win(game) == model.mover_wins(game) }
+    expect can_win(game) == model.mover_wins(game)
   }
 }
 
-// The unfinished positions that play can reach from this one, which is counted too.
-fn positions_from(game: Game) -> Int {
-  var count = 0, level = Set.of([game])
-  for _ in 0..game.braid.open_count() {
-    count += level.size
-    var next = Set<Game>()
-    for position in level {
-      for turn in position.turns() { next.add(position.after(turn)) }
-    }
-
-    level = next
-  }
-
-  count
-}
-
-// No position is worked out twice, so this limits every search. Which turns are allowed doesn't
-// depend on the twists, or on which crossings are the undecided ones, so one board stands for all.
-test "with seven crossings left, there are at most 17,235 positions to search" {
+test "on every board, it finds that whoever starts can win" {
   set_time_limit(120s)
 
-  // Either player may have used their lock already.
-  first = Turn { at: 0, way: :over, lock: each(none, some(8)) }
-  second = Turn { at: 1, way: :over, lock: each(none, some(7)) }
-  count = positions_from(start([2, 1, 1, 3, 2], :knot).after(first).after(second))
-  expect if first.lock is none and second.lock is none { count == 17_235 } else { count < 17_235 }
+  first = each(Side.knot, Side.circle)
+  for board in deal.boards(each(deal.BoardSize.all)) { expect can_win(model.opening(board, first)) }
+}
+
+// No cord is worked out twice, so this is the work of a search, whatever the twists and the locks.
+test "a search settles three ways for each undecided crossing, and no more" {
+  (decided, cords) = each((0, 177_147), (4, 2187), (10, 3))
+  var game = start([2, 2, 2, 1, 2, 2], :knot)
+  for at in 0..decided { game = game.after(Turn { at, way: :over }) }
+
+  var search = Search(game)
+  _ = search.can_win(game)
+  expect search.known.count(word => word != 0) == cords
 }
