@@ -35,11 +35,11 @@ fn hint(tab: BrowserTab) -> Text {
   tab.texts(css(".aids p"))[0]
 }
 
-test "a hint says when it's too early, and goes away with the turn" {
-  tab = open_tab("/")
-  expect hint(tab).starts_with("It’s too early to be sure.")
+test "a hint answers on the first turn of the largest board, and goes away with the turn" {
+  tab = open_board("222122", ["A friend", "A plain circle"])
+  expect hint(tab) == "To win, put crossing 7 over."
   decide(tab, 1, "Over")
-  expect not tab.has_text(css(".aids"), "too early")
+  expect tab.texts(css(".aids p")) == [""]
 }
 
 test "taking back a turn takes away its hint, and what was half chosen" {
@@ -69,30 +69,20 @@ test "a hint doesn't say to take a turn back before one has been taken" {
   expect hint(tab) == "No choice wins against perfect play. Hope for a slip."
 }
 
-test "a hint doesn't tell the second player to wait for a count that's never theirs" {
-  tab = open_board("21132", ["Your opponent"])
-  wait(1s)
-  expect open_count(tab) == 8
-  expect hint(tab) == "It’s too early to be sure. Ask again with 7 crossings or fewer left."
+test "a hint answers the second player's first turn too" {
+  tab = open_board("21132", ["A friend"])
+  decide(tab, 3, "Over")
+  expect hint(tab) == "No choice wins against perfect play. Hope for a slip, or take a turn back."
 }
 
 test "all through a game, a hint only advises what the player can do" {
   tab = open_board(each("313", "21132"), [each("Sharp", "A friend"), each("You", "Your opponent")])
   wait(1s)
-  var promised: Text? = none
   while open_count(tab) > 0 {
-    (said, left) = (hint(tab), open_count(tab))
+    said = hint(tab)
     is_lost = said.starts_with("No choice wins")
     expect said.contains("take a turn back") == (is_lost and tab.is_enabled("Take back"))
-
-    // The first real hint comes just when the one before it said that it would.
-    if said.starts_with("It’s too early") {
-      promised = said
-    } else if promised.take() is some(promise) {
-      expect promise.contains("with {left} crossings")
-        or (left < 7 and promise.contains("with 7 crossings or fewer"))
-    }
-
+    expect is_lost or said.starts_with("To win, ")
     decide(tab, tab.texts(css(".peg:enabled"))[0].to_int() else panic("it has a number"), "Over")
     wait(1s)
   }

@@ -17,6 +17,17 @@ pub fn Side.other(self) -> Side {
 // A turn decides the crossing at position `at`, and may also lock another.
 pub data Turn { at: Int, way: Way, lock: Int? = none }
 
+// No lock comes first, then the lowest locked crossing, then the lowest decided one, then over.
+pub spec fn Turn.comes_before(self, other: Turn) -> Bool {
+  if @lock != other.lock { return (@lock else -1) < (other.lock else -1) }
+  if @at != other.at { return @at < other.at }
+  @way == :over and other.way == :under
+}
+
+spec fn are_in_order(turns: [Turn]) -> Bool {
+  every later in 0..turns.size { every earlier in 0..later { turns[earlier].comes_before(turns[later]) } }
+}
+
 // A lock needs a crossing to decide now, one for the other player, and the one to keep.
 pub const fewest_for_lock = 3
 
@@ -127,6 +138,7 @@ pub fn Game.after(self, turn: Turn) -> Game {
 // Every turn that the rules allow, with those that keep the lock first.
 pub fn Game.turns(self) -> List<Turn> {
   claim result.is_empty() == @is_over()
+  claim are_in_order(result)
   claim every turn in result { @allows(turn) }
   claim every turn: Turn {
     if @allows(turn) { result.has(turn) }
@@ -135,6 +147,7 @@ pub fn Game.turns(self) -> List<Turn> {
   var turns = @turns_locking(none)
   if @can_lock() {
     for lock in 0..@braid.crossings.size {
+      invariant are_in_order(turns) and turns.all(turn => (turn.lock else -1) < lock)
       invariant every turn: Turn {
         if @allows(turn) and (turn.lock else -1) < lock { turns.has(turn) }
       }
@@ -148,13 +161,15 @@ pub fn Game.turns(self) -> List<Turn> {
 }
 
 fn Game.turns_locking(self, lock: Int?) -> List<Turn> {
-  claim every turn in result { @allows(turn) }
+  claim every turn in result { @allows(turn) and turn.lock == lock }
+  claim are_in_order(result)
   claim every turn: Turn {
     if @allows(turn) and turn.lock == lock { result.has(turn) }
   }
 
   var turns = List<Turn>()
   for at in 0..@braid.crossings.size {
+    invariant are_in_order(turns) and turns.all(turn => turn.lock == lock and turn.at < at)
     invariant every turn: Turn {
       if @allows(turn) and turn.lock == lock and turn.at < at { turns.has(turn) }
     }

@@ -55,17 +55,17 @@ test "hints make a win helped, and a reload doesn't wash that off" {
   expect score(tab) == "Against the page: 4 won (1 with help), 5 lost" and open_count(tab) == 7
 }
 
-test "being told that it's too early isn't help, but taking back is" {
+test "a hint on the first turn is help, and so is taking back" {
   tab = open_tab("/?board=21132")
   tab.click("Hint")
-  expect tab.has_text(css(".aids"), "too early")
+  expect tab.texts(css(".aids p")) == ["To win, put crossing 3 over."]
   win(tab, opening(tab))
-  expect score(tab) == "Against the page: 1 won, 0 lost"
+  expect score(tab) == "Against the page: 1 won (1 with help), 0 lost"
 
   tab.click("Same board")
   take_one_back(tab)
   win(tab, opening(tab))
-  expect score(tab) == "Against the page: 2 won (1 with help), 0 lost"
+  expect score(tab) == "Against the page: 2 won (2 with help), 0 lost"
 }
 
 test "help is saved at once, even with no turn on the board" {

@@ -31,18 +31,16 @@ pub fn choose(game: Game, skill: Skill, seed: Int) -> Turn {
   turns[0]
 }
 
-pub type Hint = too_early | lost | play(Turn)
+pub type Hint = lost | play(Turn)
 
 pub fn hint(game: Game) -> Hint {
   require not game.is_over() and game.braid.crossings.size <= outlook.most_crossings
   claim terminates
   claim never panics except ["deep recursion"]
-  claim (result is :too_early) == (game.braid.open_count() > 7)
-  claim if result is :play(turn) { solver.is_winning(game, turn) }
+  claim if result is :play(turn) { solver.is_best(game, turn) }
   claim if result is :lost { not solver.is_won(game) }
 
-  if game.braid.open_count() > Skill.sharp.foresight { return :too_early }
-  turn = solver.first_winning(game, game.turns()) else return :lost
+  turn = solver.best_turn(game) else return :lost
   :play(turn)
 }
 

@@ -41,8 +41,8 @@ test "two of the eight ways to decide the trefoil's shadow are knots" {
   expect braid == from_counts([3]).shadow()
 }
 
-test "a hint says when it's too early, when all is lost, and what wins" {
-  expect hint(start([4, 1, 2, 2], :knot)) == :too_early
+test "a hint says when all is lost, and what wins" {
+  expect hint(start([2, 1, 1, 3, 2], :knot)) == :play(Turn { at: 2, way: :over })
   expect hint(start([3], :knot)) == :lost
 
   game = start([3], :knot).after(Turn { at: 0, way: :under })
@@ -80,8 +80,9 @@ test "the searches that settle the most positions stay short" {
   expect sim.bytes_allocated(() => { _ = choose(game, :sharp, seed) }) < search_budget
 }
 
-test "Sharp's first turn on the largest board stays short too" {
+test "Sharp's first turn on the largest board stays short too, and so does a hint" {
   game = start([2, 1, 1, 2, 1, 4], :knot)
+  expect sim.bytes_allocated(() => { _ = hint(game) }) < search_budget
   expect sim.bytes_allocated(() => { _ = choose(game, :sharp, 1) }) < search_budget
 }
 

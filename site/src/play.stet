@@ -144,9 +144,8 @@ pub fn undo_turn() {
 pub fn ask_for_hint() {
   if not @is_players_turn { return }
   @draft.lock = none
-  given = opponent.hint(@game)
-  set_round(@round.hinted(given))
-  @hint = given
+  set_round(@round.hinted())
+  @hint = opponent.hint(@game)
 }
 
 // Whose lock is on this crossing, counting one that's only drafted.

@@ -3,7 +3,7 @@
 import ./braid { Braid }
 import ./deal
 import ./game { Game, Turn }
-import ./opponent { Hint }
+import ./opponent
 import ./setup { Rival, Setup }
 import ./solver
 
@@ -13,7 +13,7 @@ pub type Round {
   pub readonly board: Braid,
   pub readonly game: Game,
   pub readonly turns: List<Turn> = [],
-  // Whether a turn has been taken back, or a hint has given something away.
+  // Whether a turn has been taken back, or a hint has been given.
   pub readonly is_helped: Bool = false,
 }
   // Wherever the board came from, it's one that might have been dealt, and the game stays on it.
@@ -133,14 +133,10 @@ pub fn Round.taken_back(self) -> Round {
   Round { ..round, is_helped: true }
 }
 
-pub fn Round.hinted(self, hint: Hint) -> Round {
-  claim if hint is :too_early {
-    result == self
-  } else {
-    result.is_helped and result.turns == @turns
-  }
+pub fn Round.hinted(self) -> Round {
+  claim result.is_helped and result.turns == @turns
 
-  Round { ..self, is_helped: @is_helped or hint is not :too_early }
+  Round { ..self, is_helped: true }
 }
 
 // The same players have got one legal turn further, and that's the turn that's reported. A turn

@@ -29,6 +29,20 @@ pub fn can_win(game: Game) -> Bool {
   search.can_win(game)
 }
 
+// Whether this is the winning turn to advise, out of all that there are.
+pub spec fn is_best(game: Game, turn: Turn) -> Bool {
+  is_winning(game, turn) and every other: Turn {
+    if is_winning(game, other) { other == turn or turn.comes_before(other) }
+  }
+}
+
+pub fn best_turn(game: Game) -> Turn? {
+  require not game.is_over() and game.braid.crossings.size <= most_crossings
+  claim if result is some(turn) { is_best(game, turn) } else { not is_won(game) }
+
+  first_winning(game, game.turns())
+}
+
 pub fn first_winning(game: Game, turns: [Turn]) -> Turn? {
   require game.braid.crossings.size <= most_crossings
   require every turn in turns { game.allows(turn) }

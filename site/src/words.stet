@@ -2,7 +2,7 @@
 import ./braid { Braid }
 import ./game { Side, Turn }
 import ./knots { Knot }
-import ./opponent { Hint, Skill }
+import ./opponent { Hint }
 import ./setup { Setup }
 import ./tighten { Move }
 
@@ -29,8 +29,6 @@ pub fn turn_taken(who: Str, turn: Turn) -> Text {
 
 pub fn hint(hint: Hint, can_take_back: Bool) -> Text {
   match hint {
-    :too_early =>
-      "It’s too early to be sure. Ask again with {Skill.sharp.foresight} crossings or fewer left."
     :lost => {
       way_out = if can_take_back { ", or take a turn back" } else { "" }
       "No choice wins against perfect play. Hope for a slip{way_out}."
