@@ -11,6 +11,7 @@ import ./new_game { NewGame }
 import ./play
 import ./playback
 import ./players { Players }
+import ./turns_view { Turns }
 import ./working_view { Working }
 
 type Popup = help | new_game
@@ -37,6 +38,7 @@ view Page() {
       <div class="panel">
         if play.game.is_over() { <Controls/> } else { <Aids/> }
         <Working/>
+        <Turns/>
       </div>
     </main>
     <Cabinet/>

@@ -25,6 +25,11 @@ pub fn Setup.first_mover(self) -> Side {
   if @starter == :you { @side } else { @side.other() }
 }
 
+// Who plays the turn at this position in a game, counting from 0.
+pub fn Setup.mover_at(self, at: Int) -> Side {
+  if at % 2 == 0 { @first_mover() } else { @first_mover().other() }
+}
+
 pub fn Setup.is_page(self, side: Side) -> Bool { @rival != :friend and side != @side }
 
 // What to call a player at the start of a sentence.

@@ -60,3 +60,5 @@ pub fn enter(tab: BrowserTab, turn: Turn) {
 pub fn dial(tab: BrowserTab) -> List<Text> { tab.texts(css(".dial h2, .dial p")) }
 
 pub fn open_count(tab: BrowserTab) -> Int { tab.count(css(".peg:not(.decided)")) }
+
+pub fn listed(tab: BrowserTab) -> List<Text> { tab.texts(css(".turns li")) }
