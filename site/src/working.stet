@@ -2,8 +2,9 @@
 import ./braid { Braid, Twist }
 import ./fraction { Fraction, signed }
 
-// `sum` is none until this twist and all those before it are decided.
-pub data Line { twist: Twist, count: Int, is_decided: Bool, sum: Text? }
+// `sum` is none until this twist and all those before it are decided. A sum only has 1/0 in it if
+// that's what it comes to.
+pub data Line { twist: Twist, count: Int, is_decided: Bool, sum: Text?, is_over_zero: Bool }
 
 pub fn lines(braid: Braid) -> List<Line> {
   var found = List<Line>(), previous: Fraction? = none
@@ -16,6 +17,7 @@ pub fn lines(braid: Braid) -> List<Line> {
       count,
       is_decided: not braid.crossings[twist.from..twist.to].any(crossing => crossing.is_open()),
       sum: if so_far.is_decided() { "{addition(count, previous)} = {total.text()}" } else { none },
+      is_over_zero: so_far.is_decided() and total.bottom == 0,
     })
 
     previous = total

@@ -1,5 +1,6 @@
 import test_tabs { BrowserTab, css }
 import ./braid { from_counts }
+import ./deal
 import ./steps { decide, decide_all, friends }
 
 fn sums(braid: Braid) -> List<Text> { lines(braid).filter_map(line => line.sum) }
@@ -41,4 +42,35 @@ test "the last line waits until the cord has been pulled" with test_tabs {
   expect shown(tab)[2] == "−1 + …"
   tab.click("Skip")
   expect tab.is_visible("The top is −1, so it’s a plain circle.")
+}
+
+fn explains_one_over_zero(tab: BrowserTab) -> Bool {
+  tab.has_text(css(".working"), "1/0 isn’t a mistake")
+}
+
+test "1/0 is explained as soon as it shows" with test_tabs {
+  tab = friends("2122")
+  decide_all(tab, "ou")
+  expect shown(tab)[0] == "0 = 0/1" and not explains_one_over_zero(tab)
+  decide(tab, 3, "Over")
+  expect shown(tab)[1] == "1 + 1/0 = 1/0" and explains_one_over_zero(tab)
+}
+
+test "a last line of 1/0 isn't given away by its explanation" with test_tabs {
+  tab = friends("313")
+  decide_all(tab, "ouuoooo")
+  expect not explains_one_over_zero(tab)
+  tab.click("Skip")
+  expect shown(tab)[2] == "3 + 1/0 = 1/0" and explains_one_over_zero(tab)
+}
+
+test "the lines that get the explanation are the ones that show 1/0" (roll: u16, ways: u16) {
+  var braid = deal.pick(:large, none, roll)
+  for at in 0..11 {
+    braid.crossings[at].way = if (ways >> at) & 1 == 0 { :over } else { :under }
+  }
+
+  for line in lines(braid) {
+    expect line.is_over_zero == (line.sum else "").contains("1/0")
+  }
 }

@@ -7,6 +7,9 @@ pub view Working() {
   live lines = working.lines(play.game.braid)
   live top = fraction.of(play.game.braid).top
 
+  // The last line gives the verdict away, so it waits for the cord.
+  live sums_shown = if playback.is_revealed { @lines.size } else { @lines.size - 1 }
+
   <section class="working" aria-labelledby="working">
     <h2 id="working">"The fraction test"</h2>
     <p class="muted">
@@ -15,10 +18,14 @@ pub view Working() {
     </p>
     <ol>
       for i, line in @lines key i {
-        // The last line gives the verdict away, so it waits for the cord.
-        <TwistLine line={line} shows_sum={playback.is_revealed or i < @lines.size - 1}/>
+        <TwistLine line={line} shows_sum={i < @sums_shown}/>
       }
     </ol>
+    if @lines[..@sums_shown].any(line => line.is_over_zero) {
+      <p class="muted">
+        "1/0 isn’t a mistake: it’s 0/1 turned upside down, and adding a count leaves it as it is."
+      </p>
+    }
     if playback.is_revealed and play.game.winner() is some(winner) {
       <p class="conclusion" data-side={winner.name}>
         if winner == :knot {
