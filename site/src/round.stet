@@ -122,15 +122,33 @@ pub fn Round.taken_back(self) -> Round {
   claim result.is_helped and result.setup == @setup and result.board == @board
   claim result.turns.size < @turns.size and result.turns == @turns[..result.turns.size]
 
+  Round { ..@rewound(@turns.size - @turns_to_undo()), is_helped: true }
+}
+
+// The position just before one of the turns, counting from 0.
+pub fn Round.game_before(self, at: Int) -> Game {
+  require 0 <= at < @turns.size
+  claim reached(@board, @setup, @turns[..at]) == result and result.allows(@turns[at])
+  claim result.braid.has_shape_of(@board)
+
+  proof is_fair_throughout(@board, @setup, @turns, at + 1)
+  @rewound(at).game
+}
+
+// A new round in which the first `count` turns have been played again.
+fn Round.rewound(self, count: Int) -> Round {
+  require 0 <= count <= @turns.size
+  claim result.board == @board and result.setup == @setup and result.turns == @turns[..count]
+
   var round = @again(@setup)
-  for at in 0..@turns.size - @turns_to_undo() {
+  for at in 0..count {
     invariant round.board == @board and round.setup == @setup and round.turns == @turns[..at]
 
     proof is_fair_throughout(@board, @setup, @turns, at + 1)
     round = round.moved_on(@turns[at])
   }
 
-  Round { ..round, is_helped: true }
+  round
 }
 
 pub fn Round.hinted(self) -> Round {

@@ -1,0 +1,63 @@
+// Where a finished game was won and lost.
+import ./game { Game, Side, Turn }
+import ./round { Round, reached }
+import ./solver { is_best, is_winning, is_won }
+
+// A turn, with the position that it was played in. Only a slip has a better turn.
+pub data Judged { before: Game, turn: Turn, better: Turn? }
+
+pub fn Judged.is_slip(self) -> Bool { @better is not none }
+
+pub type Review {
+  pub readonly turns: List<Judged>,
+  pub readonly loser: Side,
+  // The loser's last slip, as a position in `turns`.
+  pub readonly lost_at: Int?,
+}
+
+pub fn Review.new(round: Round) -> Review {
+  require round.game.is_over()
+  claim round.game.winner() == result.loser.other()
+
+  // Every position is one that the game passed through.
+  claim result.turns.size == round.turns.size
+  claim every at, judged in result.turns {
+    judged.turn == round.turns[at]
+      and reached(round.board, round.setup, round.turns[..at]) == judged.before
+  }
+
+  claim every judged in result.turns { is_judged_rightly(judged) }
+  claim if result.lost_at is some(at) {
+    0 <= at < result.turns.size and is_slip_by(result.turns[at], result.loser)
+  }
+
+  claim every at, judged in result.turns {
+    if is_slip_by(judged, result.loser) { at <= (result.lost_at else -1) }
+  }
+
+  winner = round.game.winner() else panic("the game isn't over")
+  loser = winner.other()
+  turns = List.filled_by(round.turns.size, at => judge(round.game_before(at), round.turns[at]))
+  lost_at = turns.find_last_where(judged => judged.is_slip() and judged.before.mover == loser)
+  Review { turns, loser, lost_at }
+}
+
+fn judge(before: Game, turn: Turn) -> Judged {
+  require before.allows(turn)
+  claim result.before == before and result.turn == turn and is_judged_rightly(result)
+
+  was_winning = not solver.can_win(before.after(turn))
+  Judged { before, turn, better: if was_winning { none } else { solver.best_turn(before) } }
+}
+
+// A slip's player could force a win before it, and couldn't after it.
+spec fn is_slip_by(judged: Judged, side: Side) -> Bool {
+  judged.before.mover == side
+    and is_won(judged.before)
+    and not is_winning(judged.before, judged.turn)
+}
+
+spec fn is_judged_rightly(judged: Judged) -> Bool {
+  better = judged.better else return not is_slip_by(judged, judged.before.mover)
+  is_slip_by(judged, judged.before.mover) and is_best(judged.before, better)
+}
