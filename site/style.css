@@ -15,6 +15,7 @@
   --foreground: #f4efe3;
   --muted-foreground: #a9c2cc;
   --gold: #ffb62e;
+  --better: #b6f09c;
   --radius: 10px;
   --font-size: 15px;
   --font-heading: "Iowan Old Style", "Palatino Linotype", Palatino, Georgia, serif;
@@ -79,4 +80,14 @@ main {
 @media (max-width: 56rem) {
   .page { padding-inline: 0.6rem }
   main { grid-template: "players" "stage" "panel" / minmax(0, 1fr); gap: 0.6rem }
+}
+
+/* While looking back, the cord stays in view as the list scrolls, if there's room for both. */
+@media (width > 56rem) {
+  .studying .stage { position: sticky; top: 1rem }
+}
+
+@media (max-width: 56rem) and (max-aspect-ratio: 2 / 3) {
+  .studying { display: flex; flex-direction: column }
+  .studying .stage { position: sticky; top: 0; z-index: 1; background-color: var(--background) }
 }

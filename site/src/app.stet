@@ -8,9 +8,12 @@ import ./film_view { Caption, Controls, Picture }
 import ./help { Help }
 import ./keys
 import ./new_game { NewGame }
+import ./past_board { PastBoard }
 import ./play
 import ./playback
 import ./players { Players }
+import ./study
+import ./study_view { PastTurn, Summary }
 import ./turns_view { Turns }
 import ./working_view { Working }
 
@@ -32,13 +35,19 @@ view Page() {
       </button>
       <button on.click={@popup = Popup.new_game}>"New game"</button>
     </header>
-    <main>
-      <Players/>
+    <main class.studying={study.is_open}>
+      <Players game={study.game_shown}/>
       <Stage/>
       <div class="panel">
-        if play.game.is_over() { <Controls/> } else { <Aids/> }
-        <Working/>
-        <Turns/>
+        if study.opened is some(review) {
+          <Summary review={review}/>
+          <Turns/>
+          <Working game={study.game_shown}/>
+        } else {
+          if play.game.is_over() { <Controls/> } else { <Aids/> }
+          <Working game={play.game}/>
+          <Turns/>
+        }
       </div>
     </main>
     <Cabinet/>
@@ -60,9 +69,21 @@ view Title() {
 
 view Stage() {
   <div class="stage">
-    if playback.reel is some(film) { <Picture film={film}/> } else { <Board/> }
+    if study.judged is some(judged) {
+      <PastBoard judged={judged}/>
+    } else if playback.reel is some(film) {
+      <Picture film={film}/>
+    } else {
+      <Board/>
+    }
     <div class="dial" aria-live="polite">
-      if playback.reel is some(film) { <Caption film={film}/> } else { <Dial/> }
+      if study.judged is some(judged) {
+        <PastTurn judged={judged}/>
+      } else if playback.reel is some(film) {
+        <Caption film={film}/>
+      } else {
+        <Dial/>
+      }
     </div>
   </div>
 }

@@ -5,6 +5,7 @@ import ./cord { Ring }
 import ./deal
 import ./play
 import ./rope_view { Rope }
+import ./words
 
 pub view Board() {
   live braid = play.game.braid
@@ -37,13 +38,6 @@ view Peg(ring: Ring, braid: Braid, at: Int) {
   live place = cord.crossing_place(ring, braid, at)
   live is_selected = play.draft.selected == at
   live lock_owner = play.lock_owner(at)
-  live state = if @way is some(way) {
-    ", {way.name}"
-  } else if @lock_owner is not none {
-    ", locked"
-  } else {
-    ""
-  }
 
   <button
     class="peg plain"
@@ -53,7 +47,7 @@ view Peg(ring: Ring, braid: Braid, at: Int) {
     data-side={@lock_owner?.name}
     style.left="{50.0 + @place.x / 10.0}%"
     style.top="{50.0 + @place.y / 10.0}%"
-    aria-label="Crossing {at + 1}{@state}"
+    aria-label={words.crossing(at, @way, @lock_owner is not none)}
     aria-pressed={@is_selected}
     disabled={not play.is_players_turn or not play.game.is_free(at)}
     on.click={play.select(at)}

@@ -82,6 +82,12 @@ pub fn crossing_place(ring: Ring, braid: Braid, at: Int) -> Point {
   ring.place_in(braid, plait.meeting_point(braid, at))
 }
 
+// The clear place between a crossing and the strand that passes it by.
+pub fn beside_crossing(ring: Ring, braid: Braid, at: Int) -> Point {
+  meeting = plait.meeting_point(braid, at)
+  ring.place_in(braid, Spot { ..meeting, across: -0.45 * meeting.across })
+}
+
 // The points of a half turn, without its two ends.
 fn hairpin(from: Spot, to: Spot, reach: F64) -> List<Spot> {
   List.filled_by(hairpin_samples, i => {

@@ -11,4 +11,4 @@ h2 { animation: arrive 0.5s cubic-bezier(0.3, 1.6, 0.5, 1) }
 .controls { display: grid; gap: 0.6rem }
 .controls .row { flex-wrap: nowrap; gap: 0.4rem }
 .controls input { flex: 1; min-width: 0; width: auto }
-.controls .row:last-child button { flex: 1 }
+.controls .row + .row button { flex: 1 }

@@ -6,6 +6,7 @@ import ./play
 import ./playback
 import ./record
 import ./rope_view { Rope }
+import ./study
 import ./words
 
 // The slider stops at this many places in each step.
@@ -94,5 +95,10 @@ pub view Controls() {
         "Swap sides"
       </button>
     </div>
+    if study.can_open {
+      <button id="look-back" on.click={study.open()}>
+        <Icon name={icons.history}/>"Look back"
+      </button>
+    }
   </section>
 }

@@ -25,7 +25,9 @@ pub spec fn Turn.comes_before(self, other: Turn) -> Bool {
 }
 
 spec fn are_in_order(turns: [Turn]) -> Bool {
-  every later in 0..turns.size { every earlier in 0..later { turns[earlier].comes_before(turns[later]) } }
+  every later in 0..turns.size {
+    every earlier in 0..later { turns[earlier].comes_before(turns[later]) }
+  }
 }
 
 // A lock needs a crossing to decide now, one for the other player, and the one to keep.

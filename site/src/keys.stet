@@ -2,8 +2,21 @@
 import widgets/shortcuts { Command }
 import ./play
 import ./playback
+import ./study
 
-pub type Key = next | previous | over | under | lock | let_go | hint | take_back | skip
+pub type Key =
+  | next
+  | previous
+  | over
+  | under
+  | lock
+  | let_go
+  | hint
+  | take_back
+  | skip
+  | next_turn
+  | previous_turn
+  | stop_looking
 
 pub const commands: List<Command<Key>> = [
   Command { id: Key.next, label: "Next crossing", keys: "right" },
@@ -17,8 +30,18 @@ pub const commands: List<Command<Key>> = [
   Command { id: Key.skip, label: "Skip to the verdict", keys: "s" },
 ]
 
-// Once the game is over, the arrows are left to the film's slider.
-pub live available = commands.filter(command => (command.id == :skip) == play.game.is_over())
+pub const study_commands: List<Command<Key>> = [
+  Command { id: Key.next_turn, label: "Next turn", keys: "right" },
+  Command { id: Key.previous_turn, label: "Previous turn", keys: "left" },
+  Command { id: Key.stop_looking, label: "Back to the verdict", keys: "escape" },
+]
+
+// While the film is showing, the arrows are left to its slider.
+pub live available = if study.is_open {
+  study_commands
+} else {
+  commands.filter(command => (command.id == :skip) == play.game.is_over())
+}
 
 pub fn run(key: Key) {
   match key {
@@ -31,5 +54,8 @@ pub fn run(key: Key) {
     :hint => play.ask_for_hint()
     :take_back => play.undo_turn()
     :skip => playback.jump_to(playback.length)
+    :next_turn => study.pick(study.picked + 1)
+    :previous_turn => study.pick(study.picked - 1)
+    :stop_looking => study.close()
   }
 }

@@ -62,3 +62,17 @@ pub fn dial(tab: BrowserTab) -> List<Text> { tab.texts(css(".dial h2, .dial p"))
 pub fn open_count(tab: BrowserTab) -> Int { tab.count(css(".peg:not(.decided)")) }
 
 pub fn listed(tab: BrowserTab) -> List<Text> { tab.texts(css(".turns li")) }
+
+pub fn look_back(tab: BrowserTab) {
+  tab.click("Skip")
+  tab.click("Look back")
+}
+
+pub fn pick_turn(tab: BrowserTab, number: Int) { tab.click(css(".turns li:nth-child({number}) button")) }
+
+pub fn summary(tab: BrowserTab) -> Text { tab.texts(css(".summary h2")).join("") }
+
+// The turns that the list marks, each with its better turn, as in "3: put crossing 4 over."
+pub fn slips(tab: BrowserTab) -> List<Text> {
+  listed(tab).filter_map(row => "{row.cut('.').0}: {try row.cut_text("A slip. Better: ").1}")
+}

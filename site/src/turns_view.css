@@ -12,3 +12,9 @@ li { margin: 0 }
 
 .turn { display: grid; grid-template-columns: 1.6rem 1fr; gap: 0 0.4rem; padding: 0.2rem 0 }
 .turn > b { color: var(--side); font-variant-numeric: tabular-nums; text-align: right }
+
+button.turn { width: 100%; padding: 0.3rem 0.4rem 0.3rem 0; align-items: start; text-align: left; white-space: normal }
+button.turn[aria-current="true"] { background: var(--accent); box-shadow: inset 0 0 0 2px var(--gold) }
+
+.slip { grid-column: 2; color: var(--better) }
+.slip :global(svg) { margin-right: 0.3em }

@@ -1,20 +1,36 @@
 // The list of the game's turns.
+import icons { Icon }
+import ./game { Turn }
 import ./play
+import ./study
 import ./words
 
 pub view Turns() {
-  live setup = play.round.setup
-
   <section class="turns" aria-labelledby="turns">
     <h2 id="turns">"The turns"</h2>
     if play.round.turns.is_empty() { <p class="muted">"None has been played yet."</p> }
     <ol>
       for at, turn in play.round.turns key at {
-        <li class="turn" data-side={@setup.mover_at(at).name}>
-          <b>"{at + 1}. "</b>
-          <span>{words.turn_taken(@setup.name_of(@setup.mover_at(at)), turn)}</span>
+        <li data-side={play.round.setup.mover_at(at).name}>
+          if study.opened?.turns.get(at) is some(judged) {
+            <button class="turn plain" aria-current={study.picked == at} on.click={study.pick(at)}>
+              <Played at={at} turn={turn}/>
+              if judged.better is some(better) {
+                <span class="slip"><Icon name={icons.triangle_alert}/>" {words.slip(better)}"</span>
+              }
+            </button>
+          } else {
+            <div class="turn"><Played at={at} turn={turn}/></div>
+          }
         </li>
       }
     </ol>
   </section>
+}
+
+view Played(at: Int, turn: Turn) {
+  live setup = play.round.setup
+
+  <b>"{at + 1}. "</b>
+  <span>{words.turn_taken(@setup.name_of(@setup.mover_at(at)), turn)}</span>
 }

@@ -1,5 +1,5 @@
 // The sentences that describe a game.
-import ./braid { Braid }
+import ./braid { Braid, Way }
 import ./game { Side, Turn }
 import ./knots { Knot }
 import ./opponent { Hint }
@@ -33,11 +33,25 @@ pub fn hint(hint: Hint, can_take_back: Bool) -> Text {
       way_out = if can_take_back { ", or take a turn back" } else { "" }
       "No choice wins against perfect play. Hope for a slip{way_out}."
     }
-    :play(turn) => {
-      locking = turn.lock.map(lock => "lock crossing {lock + 1} and ") else ""
-      "To win, {locking}put crossing {turn.at + 1} {turn.way.name}."
-    }
+    :play(turn) => "To win, {advice(turn)}."
   }
+}
+
+pub fn slip(better: Turn) -> Text { "A slip. Better: {advice(better)}." }
+
+fn advice(turn: Turn) -> Text {
+  locking = turn.lock.map(lock => "lock crossing {lock + 1} and ") else ""
+  "{locking}put crossing {turn.at + 1} {turn.way.name}"
+}
+
+pub fn summary(loser: Str, lost_at: Int?) -> Text {
+  at = lost_at else return "{loser} never had a forced win."
+  "{loser} lost it at turn {at + 1}."
+}
+
+pub fn crossing(at: Int, way: Way?, is_locked: Bool) -> Text {
+  if way is some(decided) { return "Crossing {at + 1}, {decided.name}" }
+  if is_locked { "Crossing {at + 1}, locked" } else { "Crossing {at + 1}" }
 }
 
 pub table move(move: Move) -> Str {

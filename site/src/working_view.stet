@@ -1,11 +1,13 @@
+import ./braid { Braid, Way }
 import ./fraction { signed }
+import ./game { Game }
 import ./play
 import ./playback
 import ./working { Line }
 
-pub view Working() {
-  live lines = working.lines(play.game.braid)
-  live top = fraction.of(play.game.braid).top
+pub view Working(game: Game) {
+  live lines = working.lines(game.braid)
+  live top = fraction.of(game.braid).top
 
   // The last line gives the verdict away, so it waits for the cord.
   live sums_shown = if playback.is_revealed { @lines.size } else { @lines.size - 1 }
@@ -18,7 +20,7 @@ pub view Working() {
     </p>
     <ol>
       for i, line in @lines key i {
-        <TwistLine line={line} shows_sum={i < @sums_shown}/>
+        <TwistLine braid={game.braid} line={line} shows_sum={i < @sums_shown}/>
       }
     </ol>
     if @lines[..@sums_shown].any(line => line.is_over_zero) {
@@ -26,7 +28,7 @@ pub view Working() {
         "1/0 isn’t a mistake: it’s 0/1 turned upside down, and adding a count leaves it as it is."
       </p>
     }
-    if playback.is_revealed and play.game.winner() is some(winner) {
+    if playback.is_revealed and game.winner() is some(winner) {
       <p class="conclusion" data-side={winner.name}>
         if winner == :knot {
           "The top is {signed(@top)}, not 1 or −1, so no pulling will undo it."
@@ -40,10 +42,12 @@ pub view Working() {
   </section>
 }
 
-view TwistLine(line: Line, shows_sum: Bool) {
+view TwistLine(braid: Braid, line: Line, shows_sum: Bool) {
   <li>
     <span class="beads">
-      for at in line.twist.from..line.twist.to { <Bead at={at}/> }
+      for at in line.twist.from..line.twist.to {
+        <Bead at={at} decided={braid.crossings.get(at)?.way}/>
+      }
     </span>
     if shows_sum and line.sum is some(sum) {
       <span class="sum">{sum}</span>
@@ -55,8 +59,8 @@ view TwistLine(line: Line, shows_sum: Bool) {
   </li>
 }
 
-view Bead(at: Int) {
-  if play.game.braid.crossings.get(at)?.way is some(way) {
+view Bead(at: Int, decided: Way?) {
+  if decided is some(way) {
     <span class="bead">
       if way == :over { "+1" } else { "−1" }
     </span>

@@ -1,0 +1,23 @@
+.summary { display: grid; gap: 0.6rem }
+.summary h2 { margin: 0; font-size: 1.4rem; font-weight: 500; outline: none }
+.summary .row { flex-wrap: nowrap; gap: 0.4rem }
+.summary button { flex: 1 }
+
+/* The buttons stay put from one turn to the next, however many lines are under them. */
+.past-turn { display: grid; flex: 1; align-content: start; gap: inherit; min-height: 0; padding-top: 2cqw }
+.stepper { display: flex; align-items: center; justify-content: center; gap: 1.5cqw }
+.stepper h2 { min-width: 3.4em; white-space: nowrap }
+
+/* These are the shapes that mark the two turns on the cord. */
+p::before {
+  content: "";
+  display: inline-block;
+  width: 0.95em;
+  height: 0.95em;
+  margin-right: 0.35em;
+  vertical-align: -0.12em;
+}
+
+.played::before { border: 2px solid var(--gold); border-radius: 50% }
+.better::before { border: 2px dashed var(--better) }
+.better { color: var(--better) }
