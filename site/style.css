@@ -57,6 +57,9 @@ main {
 
 .cord { display: block; width: 100%; height: 100%; overflow: visible }
 
+.practice { position: absolute; top: 0.3rem; left: 0; margin: 0 }
+.practice b { display: block; padding: 0.1rem 0.6rem; border: 1px solid; border-radius: 1rem; color: var(--gold) }
+
 /* This fits inside the innermost strand. */
 .dial {
   position: absolute;

@@ -76,6 +76,9 @@ view Stage() {
     } else {
       <Board/>
     }
+    <p class="practice" role="status">
+      if play.round.is_practice() { <b>"Practice"</b> }
+    </p>
     <div class="dial" aria-live="polite">
       if study.judged is some(judged) {
         <PastTurn judged={judged}/>

@@ -9,7 +9,8 @@ import ./rope_view { Rope }
 import ./words
 
 pub view Cabinet() {
-  live is_suspense = play.game.is_over() and not playback.is_revealed
+  // Practice adds nothing, so there's nothing to hold back.
+  live is_suspense = play.game.is_over() and not playback.is_revealed and not play.round.is_practice()
   live shown = if @is_suspense { record.earlier } else { record.latest }
   live found = Knot.all.count(knot => @shown.tied.has(knot))
 

@@ -51,7 +51,7 @@ view Verdict(tight: Braid) {
   </h2>
   <p class="caption">"{words.victory(play.round.setup, winner)}."</p>
   if winner == :knot {
-    <p class="muted">{words.knot(tight, record.earlier.tied)}</p>
+    <p class="muted">{words.knot(tight, record.earlier.tied, play.round.is_practice())}</p>
   }
   <button class="primary" on.click={play.deal_again(play.round.setup)}>"Play again"</button>
 }

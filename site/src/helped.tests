@@ -1,34 +1,10 @@
 // Which wins the score shows as helped.
 import test_tabs { BrowserTab, css, open_tab, wait }
-import ./deal
-import ./game { Game, Side }
-import ./model
 import ./steps {
-  decide, decide_all, enter, friends, open_board, open_count, play_out_carelessly, reported_turn,
+  decide, decide_all, friends, open_board, open_count, opening, play_out_carelessly, play_well, win,
 }
 
 with test_tabs
-
-fn opening(tab: BrowserTab, side: Side = :knot) -> Game {
-  model.opening(deal.by_code(tab.address().cut('=').1 else "") else panic("no such board"), side)
-}
-
-// Takes a turn that the model says wins, and returns the game after any answer to it.
-fn play_well(tab: BrowserTab, game: Game) -> Game {
-  turn =
-    game.turns().first_where(it => not model.mover_wins(game.after(it))) else panic("it's lost")
-  enter(tab, turn)
-  wait(1s)
-  next = game.after(turn)
-  if next.is_over() { next } else { next.after(reported_turn(tab)) }
-}
-
-fn win(tab: BrowserTab, from: Game) {
-  var game = from
-  while not game.is_over() { game = play_well(tab, game) }
-  tab.click("Skip")
-  expect tab.is_visible("You win.")
-}
 
 fn take_one_back(tab: BrowserTab) {
   decide(tab, 1, "Over")

@@ -47,6 +47,12 @@ pub fn swap_sides() {
   begin(@round.again(Setup { ..@round.setup, side: @round.setup.side.other() }))
 }
 
+// Starts practice just before one of this game's turns.
+pub fn practice_before(at: Int) {
+  set_round(@round.practice_before(at))
+  clear_draft()
+}
+
 fn set_round(next: Round) {
   @round = next
   save_round()
@@ -126,7 +132,7 @@ pub fn decide(way: Way) {
 fn move_on(next: Round) {
   set_round(next)
   clear_draft()
-  if @game.is_over() { record.add_game(@round) }
+  if next.game.is_over() and not next.is_practice() { record.add_game(next) }
 }
 
 fn clear_draft() {

@@ -73,10 +73,13 @@ live saved = storage.slot("record", Record {}, from_text: from_text)
 
 pub live latest = @saved.value
 
-// The record as it stood before this tab's last game, which gives nothing away about that game.
+// The record as it stood before the last game that this tab added, which gives nothing away about that game.
 pub var earlier = Record {}
 
 pub fn add_game(finished: Round) {
+  // Nothing else writes the record, so practice can't change it.
+  proved require not finished.is_practice()
+
   winner = finished.game.winner() else panic("the game isn't over")
   knot = knots.identify(finished.game.braid)
   @earlier = @latest

@@ -15,37 +15,51 @@ pub type Round {
   pub readonly turns: List<Turn> = [],
   // Whether a turn has been taken back, or a hint has been given.
   pub readonly is_helped: Bool = false,
+  // For practice, how many turns had been played when it began.
+  pub readonly practice_from: Int? = none,
 }
   // Wherever the board came from, it's one that might have been dealt, and the game stays on it.
   claim deal.is_as_promised(@board)
   claim @game.braid.has_shape_of(@board)
   // Whatever was saved, the position is the one that fair turns have led to.
   claim reached(@board, @setup, @turns) == @game
+  // Practice never goes back past where it began.
+  claim if @practice_from is some(count) { 0 <= count <= @turns.size }
 
 pub fn Round.new(board: Braid, setup: Setup) -> Round {
   proved require deal.is_as_promised(board)
   claim result.setup == setup and result.board == board and result.game.braid == board
   claim (result.game.mover == setup.side) == (setup.starter == :you)
-  claim result.turns.is_empty() and not result.is_helped
+  claim result.turns.is_empty() and not result.is_helped and not result.is_practice()
 
   game = Game.start(board, setup.first_mover()) else panic("only single loops are dealt")
   Round { setup, board, game }
 }
 
-// A new game on the same board.
+// A new, ordinary game on the same board.
 pub fn Round.again(self, setup: Setup) -> Round { Round(@board, setup) }
 
-// The round after these turns, or none if one of them isn't fair.
-pub fn Round.replayed(board: Braid, setup: Setup, turns: [Turn], is_helped: Bool) -> Round? {
+// The round after these turns, or none if one of them isn't fair, or practice can't have begun
+// there.
+pub fn Round.replayed(
+  board: Braid,
+  setup: Setup,
+  turns: [Turn],
+  is_helped: Bool,
+  practice_from: Int? = none,
+) -> Round? {
   proved require deal.is_as_promised(board)
-  claim (result is none) == (reached(board, setup, turns) is none)
+  claim (result is none)
+    == (reached(board, setup, turns) is none or not (0 <= (practice_from else 0) <= turns.size))
   claim if result is some(round) {
     round.board == board
       and round.setup == setup
       and round.turns == turns
       and round.is_helped == is_helped
+      and round.practice_from == practice_from
   }
 
+  if practice_from is some(count) and not (0 <= count <= turns.size) { return none }
   var round = Round(board, setup)
   for at, turn in turns {
     invariant round.board == board and round.setup == setup and round.turns == turns[..at]
@@ -55,7 +69,7 @@ pub fn Round.replayed(board: Braid, setup: Setup, turns: [Turn], is_helped: Bool
     round = round.moved_on(turn)
   }
 
-  Round { ..round, is_helped }
+  Round { ..round, is_helped, practice_from }
 }
 
 // A turn that's said to be the page's can't be one that throws away a win that it would have seen.
@@ -67,6 +81,8 @@ fn Round.accepts(self, turn: Turn) -> Bool {
   if not @is_pages_turn() or @game.braid.open_count() > skill.foresight { return true }
   not solver.can_win(@game.after(turn)) or not solver.can_win(@game)
 }
+
+pub fn Round.is_practice(self) -> Bool { @practice_from is not none }
 
 pub fn Round.last_turn(self) -> Turn? { @turns.last() }
 
@@ -115,14 +131,31 @@ fn Round.turns_to_undo(self) -> Int {
   if @setup.is_page(@game.mover.other()) { 2 } else { 1 }
 }
 
-pub fn Round.can_take_back(self) -> Bool { not @game.is_over() and @turns.size >= @turns_to_undo() }
+pub fn Round.can_take_back(self) -> Bool {
+  not @game.is_over() and @turns.size - @turns_to_undo() >= (@practice_from else 0)
+}
 
 pub fn Round.taken_back(self) -> Round {
   require @can_take_back()
   claim result.is_helped and result.setup == @setup and result.board == @board
   claim result.turns.size < @turns.size and result.turns == @turns[..result.turns.size]
+  claim result.practice_from == @practice_from
 
-  Round { ..@rewound(@turns.size - @turns_to_undo()), is_helped: true }
+  Round {
+    ..@rewound(@turns.size - @turns_to_undo()),
+    is_helped: true,
+    practice_from: @practice_from,
+  }
+}
+
+// Practice that starts just before one of the turns, counting from 0.
+pub fn Round.practice_before(self, at: Int) -> Round {
+  require 0 <= at < @turns.size
+  claim result.board == @board and result.setup == @setup and result.turns == @turns[..at]
+  claim result.practice_from == at and not result.game.is_over() and not result.can_take_back()
+
+  proof is_fair_throughout(@board, @setup, @turns, at + 1)
+  Round { ..@rewound(at), practice_from: at }
 }
 
 // The position just before one of the turns, counting from 0.
@@ -152,18 +185,19 @@ fn Round.rewound(self, count: Int) -> Round {
 }
 
 pub fn Round.hinted(self) -> Round {
-  claim result.is_helped and result.turns == @turns
+  claim result.is_helped and result.turns == @turns and result.practice_from == @practice_from
 
   Round { ..self, is_helped: true }
 }
 
 // The same players have got one legal turn further, and that's the turn that's reported. A turn
-// neither counts as help nor washes it off.
+// neither counts as help nor washes it off, and practice stays practice.
 pub spec fn is_one_turn_on(before: Round, after: Round) -> Bool {
   turn = after.last_turn() else return false
   after.setup == before.setup
     and after.turns == before.turns + [turn]
     and after.is_helped == before.is_helped
+    and after.practice_from == before.practice_from
     and before.game.allows(turn)
     and after.game == before.game.after(turn)
 }

@@ -78,8 +78,21 @@ test "Gentle takes every win with four crossings left, and lets some go before t
 test "taking back goes to where the round stood before a person's last turn" (
   setup: Setup,
   seed: u16,
+  is_practice: Bool,
 ) {
   var rng = random.new(seed), round = Round(deal.pick(setup.size, none, seed), setup)
+  if is_practice {
+    while not round.game.is_over() {
+      round = if round.is_pages_turn() {
+        round.answered(seed)
+      } else {
+        round.after(round.game.turns()[0])
+      }
+    }
+
+    round = round.practice_before(rng.below(round.turns.size))
+  }
+
   var earlier = List<Round>()
   while not round.game.is_over() {
     expect round.can_take_back() == not earlier.is_empty()

@@ -7,7 +7,14 @@ import ./game { Turn }
 import ./round { Round }
 import ./setup { Setup }
 
-pub data SavedGame { board: Text, setup: Setup, turns: List<Turn>, is_helped: Bool }
+pub data SavedGame {
+  board: Text,
+  setup: Setup,
+  turns: List<Turn>,
+  is_helped: Bool,
+  practice_from: Int? = none,
+}
+
 SavedGame is Json
 
 pub fn SavedGame.new(round: Round) -> SavedGame {
@@ -16,6 +23,7 @@ pub fn SavedGame.new(round: Round) -> SavedGame {
     setup: round.setup,
     turns: round.turns,
     is_helped: round.is_helped,
+    practice_from: round.practice_from,
   }
 }
 
@@ -28,7 +36,7 @@ pub fn SavedGame.resume(self, board: Braid) -> Round? {
   claim if result is some(round) { not round.game.is_over() }
 
   if @board != deal.code(board) { return none }
-  round = try Round.replayed(board, @setup, @turns, @is_helped)
+  round = try Round.replayed(board, @setup, @turns, @is_helped, practice_from: @practice_from)
   if round.game.is_over() { none } else { round }
 }
 

@@ -30,6 +30,23 @@ test "a game comes back as it stood after any turn but its last" (setup: Setup, 
   expect SavedGame(round).resume(round.board) is none
 }
 
+test "practice comes back as practice, from wherever it began" {
+  round = Round.replayed(
+    board("313"),
+    Setup { rival: :friend },
+    [over(0), over(1, lock: 4), over(2)],
+    false,
+  ) else panic("they're fair")
+  practice = round.practice_before(each(0..3)).after(over(6))
+  expect json.decode<SavedGame>(json.encode(SavedGame(practice))).resume(round.board) == practice
+}
+
+test "practice can't have begun at a turn that the game hasn't reached" {
+  count = each(Int.min_value(), -1, 0, 1, 2, Int.max_value())
+  saved = SavedGame { ..between_friends([over(0)]), practice_from: count }
+  expect (saved.resume(board("313")) is not none) == (count is 0 | 1)
+}
+
 test "a game only comes back on its own board" {
   expect between_friends([over(0)]).resume(board("313")) is not none
   expect between_friends([over(0)]).resume(board("2122")) is none

@@ -1,6 +1,8 @@
 // Steps and questions that the page tests share.
 import test_tabs { BrowserTab, css, open_tab, role, wait }
-import ./game { Turn }
+import ./deal
+import ./game { Game, Side, Turn }
+import ./model
 
 // Opens a board, after pressing these buttons in the New game form.
 pub fn open_board(code: Str, choices: [Str]) -> BrowserTab {
@@ -55,6 +57,27 @@ pub fn reported_turn(tab: BrowserTab) -> Turn {
 pub fn enter(tab: BrowserTab, turn: Turn) {
   if turn.lock is some(at) { lock(tab, at + 1) }
   decide(tab, turn.at + 1, turn.way.label)
+}
+
+pub fn opening(tab: BrowserTab, side: Side = :knot) -> Game {
+  model.opening(deal.by_code(tab.address().cut('=').1 else "") else panic("no such board"), side)
+}
+
+// Takes a turn that the model says wins, and returns the game after any answer to it.
+pub fn play_well(tab: BrowserTab, game: Game) -> Game {
+  turn =
+    game.turns().first_where(it => not model.mover_wins(game.after(it))) else panic("it's lost")
+  enter(tab, turn)
+  wait(1s)
+  next = game.after(turn)
+  if next.is_over() { next } else { next.after(reported_turn(tab)) }
+}
+
+pub fn win(tab: BrowserTab, from: Game) {
+  var game = from
+  while not game.is_over() { game = play_well(tab, game) }
+  tab.click("Skip")
+  expect tab.is_visible("You win.")
 }
 
 pub fn dial(tab: BrowserTab) -> List<Text> { tab.texts(css(".dial h2, .dial p")) }

@@ -65,9 +65,9 @@ pub fn ending(tight: Braid) -> Text {
   "The last {tight.crossings.size} crossings won’t budge. Pull!"
 }
 
-pub fn knot(tight: Braid, tied_before: [Knot]) -> Text {
+pub fn knot(tight: Braid, tied_before: [Knot], is_practice: Bool) -> Text {
   found = knots.identify(tight) else return "A knot of {tight.crossings.size} crossings"
-  if tied_before.has(found) {
+  if is_practice or tied_before.has(found) {
     "The {found.title()}"
   } else {
     "The {found.title()}, new to your cabinet"
