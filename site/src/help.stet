@@ -23,9 +23,27 @@ pub view Help(on.close) {
       "twist cancel, and if the first or last twist cancels completely, the one beside it unwinds. "
       "Crossings that all go the same way hold fast."
     </p>
+    <h3>"Learning from a game"</h3>
+    <p>
+      <b>"Hint"</b>
+      " names a winning turn whenever there is one, and makes a win count as helped."
+    </p>
+    <p>
+      "After the verdict, "
+      <b>"Look back"</b>
+      " marks each slip in the list of turns. A slip is a turn that threw away a forced win. Pick a "
+      "turn to see the cord just before it, with a ring on what was played and a dashed square on "
+      "what would have won."
+    </p>
+    <p>
+      <b>"Play from here"</b>
+      " starts practice at that turn. Practice never changes your score or your cabinet."
+    </p>
     <details>
       <summary>"Keys"</summary>
       <shortcuts.Sheet commands={keys.commands}/>
+      <h3>"While looking back"</h3>
+      <shortcuts.Sheet commands={keys.study_commands}/>
     </details>
     <footer><button class="primary" on.click={on.close()}>"Back to the cord"</button></footer>
   </dialog.Dialog>

@@ -1,5 +1,5 @@
 import test_tabs { BrowserTab, css, open_tab, role }
-import ./steps { decide_all, dial, friends, open_count }
+import ./steps { decide_all, dial, friends, look_back, open_count }
 
 with test_tabs
 
@@ -50,4 +50,24 @@ test "keys pressed in the rules don't reach the board" {
   tab.press("o")
   tab.click("Back to the cord")
   expect open_count(tab) == 7 and selected(tab) == ["1"]
+}
+
+test "the rules describe looking back and its keys, and closing them doesn't end it" {
+  tab = friends("313")
+  decide_all(tab, "oououoo")
+  look_back(tab)
+  tab.click("How to play")
+  tab.click("Keys")
+  for words in [
+    "Look back",
+    "Play from here",
+    "Next turn",
+    "Previous turn",
+    "Back to the verdict",
+  ] {
+    expect tab.has_text(role(:dialog), words)
+  }
+
+  press_all(tab, "left escape")
+  expect not tab.is_visible(role(:dialog)) and dial(tab)[0] == "Turn 4"
 }
