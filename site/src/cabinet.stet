@@ -10,7 +10,8 @@ import ./words
 
 pub view Cabinet() {
   // Practice adds nothing, so there's nothing to hold back.
-  live is_suspense = play.game.is_over() and not playback.is_revealed and not play.round.is_practice()
+  live is_suspense =
+    play.game.is_over() and not playback.is_revealed and not play.round.is_practice()
   live shown = if @is_suspense { record.earlier } else { record.latest }
   live found = Knot.all.count(knot => @shown.tied.has(knot))
 

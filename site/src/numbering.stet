@@ -4,7 +4,12 @@ import ./outlook { most_crossings }
 
 const place_values: [Int] = [1, 3, 9, 27, 81, 243, 729, 2187, 6561, 19_683, 59_049, 177_147]
 
-pub fn place_value(at: Int) -> Int { place_values[at] }
+pub fn place_value(at: Int) -> Int {
+  require 0 <= at <= most_crossings
+  claim never panics
+
+  place_values[at]
+}
 
 pub table digit(way: Way?) -> Int {
   none         => 0

@@ -73,7 +73,8 @@ live saved = storage.slot("record", Record {}, from_text: from_text)
 
 pub live latest = @saved.value
 
-// The record as it stood before the last game that this tab added, which gives nothing away about that game.
+// The record as it stood before the last game that this tab added, which gives nothing away about
+// that game.
 pub var earlier = Record {}
 
 pub fn add_game(finished: Round) {

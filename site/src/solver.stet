@@ -112,6 +112,9 @@ spec fn tells(found: Outlook, braid: Braid, mover: Side) -> Bool {
 }
 
 fn lock_state(game: Game) -> LockState {
+  require game.braid.crossings.size <= most_crossings
+  claim never panics
+
   LockState {
     mover_has_lock: game.mover_has_lock,
     waiter_has_lock: game.waiter_has_lock,

@@ -91,7 +91,9 @@ pub fn look_back(tab: BrowserTab) {
   tab.click("Look back")
 }
 
-pub fn pick_turn(tab: BrowserTab, number: Int) { tab.click(css(".turns li:nth-child({number}) button")) }
+pub fn pick_turn(tab: BrowserTab, number: Int) {
+  tab.click(css(".turns li:nth-child({number}) button"))
+}
 
 pub fn summary(tab: BrowserTab) -> Text { tab.texts(css(".summary h2")).join("") }
 
