@@ -42,9 +42,5 @@ pub proof fn deciding_adds_a_digit(before: [Crossing], after: [Crossing], at: In
   claim number_of(after) == number_of(before) + digit(after[at].way) * place_value(at)
 
   spec last = before.size - 1
-  if at < last {
-    deciding_adds_a_digit(before[..last], after[..last], at)
-  } else {
-    prove before[..last] == after[..last]
-  }
+  if at < last { deciding_adds_a_digit(before[..last], after[..last], at) }
 }

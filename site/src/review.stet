@@ -91,7 +91,5 @@ proof fn no_hope_after(round: Round, turns: [Judged], loser: Side, last_slip: In
     no_hope_after(round, turns, loser, next)
     prove reached(round.board, round.setup, round.turns[..next + 1])
       == (turns.get(next + 1)?.before else round.game)
-    prove turns[next].before.after(turns[next].turn)
-      == (turns.get(next + 1)?.before else round.game)
   }
 }

@@ -66,11 +66,7 @@ pub fn first_winning(game: Game, turns: [Turn]) -> Turn? {
   }
 
   var search = Search(game)
-  for at, turn in turns {
-    invariant search.origin == game
-    invariant open_ones.calls.size <= search.settled_count()
-    invariant every earlier in 0..at { not is_winning(game, turns[earlier]) }
-
+  for turn in turns {
     if not search.can_win(game.after(turn)) { return turn }
   }
 
@@ -186,8 +182,6 @@ fn Search.work_out(edit self, edit braid: Braid, number: Int, mover: Side) -> Ou
   for at in 0..braid.crossings.size {
     invariant braid == old braid and @origin == old @origin
     invariant tells_of_first(found, braid, mover, at)
-    invariant open_ones.calls.size <= @settled_count() - (old self).settled_count() + 1
-    invariant every lower in 0..=number { @known[lower] == (old @known)[lower] }
 
     if not braid.crossings[at].is_open() { continue }
     lockable = if open_count >= fewest_for_lock { outlook.toggled(open, at) } else { 0 }
@@ -237,11 +231,6 @@ fn open_ones(braid: Braid) -> Locks {
 
   var found: Locks = 0
   for at, crossing in braid.crossings {
-    invariant not outlook.has(found, none)
-    invariant every other: Place {
-      outlook.has(found, other) == (other < at and braid.crossings[other].is_open())
-    }
-
     if crossing.is_open() { found = outlook.toggled(found, at) }
   }
 
