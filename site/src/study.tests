@@ -178,3 +178,13 @@ test "on a phone, each turn can be stepped to and read, and nothing covers a num
     if number > 1 { tab.click("Previous turn") }
   }
 }
+
+test "nothing that's pressed at random breaks the look back, or the practice after it" {
+  set_time_limit(120s)
+
+  tab = lost_at_four()
+  tab.set_frame_rate(4)
+  look_back(tab)
+  if each(false, true) { tab.click("Play from here") }
+  tab.run_random_steps(30)
+}
