@@ -1,7 +1,7 @@
 // Where a finished game was won and lost.
 import ./game { Game, Side, Turn }
 import ./outlook
-import ./round { Round, reached }
+import ./round { Round }
 import ./solver { is_best, is_winning, is_won }
 
 // A turn, with the position that it was played in. Only a slip has a better turn.
@@ -60,7 +60,7 @@ fn judge(before: Game, turn: Turn) -> Judged {
 spec fn is_turn_of(round: Round, at: Int, judged: Judged) -> Bool {
   0 <= at < round.turns.size
     and judged.turn == round.turns[at]
-    and reached(round.board, round.setup, round.turns[..at]) == judged.before
+    and round.reached_after(at) == judged.before
 }
 
 // A slip's player could force a win before it, and couldn't after it.
@@ -89,7 +89,6 @@ proof fn no_hope_after(round: Round, turns: [Judged], loser: Side, last_slip: In
   spec next = last_slip + 1
   if next < turns.size {
     no_hope_after(round, turns, loser, next)
-    prove reached(round.board, round.setup, round.turns[..next + 1])
-      == (turns.get(next + 1)?.before else round.game)
+    prove round.reached_after(next + 1) == (turns.get(next + 1)?.before else round.game)
   }
 }

@@ -13,6 +13,9 @@ pub type Round {
   pub readonly board: Braid,
   pub readonly game: Game,
   pub readonly turns: List<Turn> = [],
+  // The rival as each turn was taken. A switch changes only the setup's, which is for turns to
+  // come.
+  pub readonly rivals: List<Rival> = [],
   // Whether a turn has been taken back, or a hint has been given.
   pub readonly is_helped: Bool = false,
   // For practice, how many turns had been played when it began.
@@ -22,7 +25,7 @@ pub type Round {
   claim deal.is_as_promised(@board)
   claim @game.braid.has_shape_of(@board)
   // Whatever was saved, the position is the one that fair turns have led to.
-  claim reached(@board, @setup, @turns) == @game
+  claim @rivals.size == @turns.size and reached(@board, @setup, @turns, @rivals) == @game
   // Practice never goes back past where it began.
   claim if @practice_from is some(count) { 0 <= count <= @turns.size }
 
@@ -45,16 +48,19 @@ pub fn Round.replayed(
   board: Braid,
   setup: Setup,
   turns: [Turn],
+  rivals: [Rival],
   is_helped: Bool,
   practice_from: Int? = none,
 ) -> Round? {
-  proved require deal.is_as_promised(board)
+  proved require deal.is_as_promised(board) and rivals.size == turns.size
   claim (result is none)
-    == (reached(board, setup, turns) is none or not (0 <= (practice_from else 0) <= turns.size))
+    == (reached(board, setup, turns, rivals) is none
+      or not (0 <= (practice_from else 0) <= turns.size))
   claim if result is some(round) {
     round.board == board
       and round.setup == setup
       and round.turns == turns
+      and round.rivals == rivals
       and round.is_helped == is_helped
       and round.practice_from == practice_from
   }
@@ -63,21 +69,22 @@ pub fn Round.replayed(
   var round = Round(board, setup)
   for at, turn in turns {
     invariant round.board == board and round.setup == setup and round.turns == turns[..at]
+    invariant round.rivals == rivals[..at]
 
-    proof is_fair_throughout(board, setup, turns, at + 1)
-    if not round.accepts(turn) { return none }
-    round = round.moved_on(turn)
+    proof is_fair_throughout(board, setup, turns, rivals, at + 1)
+    if not round.accepts(turn, rivals[at]) { return none }
+    round = round.moved_on(turn, rivals[at])
   }
 
   Round { ..round, is_helped, practice_from }
 }
 
 // A turn that's said to be the page's can't be one that throws away a win that it would have seen.
-fn Round.accepts(self, turn: Turn) -> Bool {
-  claim result == is_fair(@setup, @game, turn)
+fn Round.accepts(self, turn: Turn, rival: Rival) -> Bool {
+  claim result == is_fair(@setup, rival, @game, turn)
 
-  if not @game.allows(turn) { return false }
-  skill = @setup.rival.skill else return true
+  if not @game.allows(turn) or (rival == :friend) != (@setup.rival == :friend) { return false }
+  skill = rival.skill else return true
   if not @is_pages_turn() or @game.braid.open_count() > skill.foresight { return true }
   not solver.can_win(@game.after(turn)) or not solver.can_win(@game)
 }
@@ -100,7 +107,7 @@ pub fn Round.after(self, turn: Turn) -> Round {
   require @game.allows(turn)
   claim result.last_turn() == turn and is_one_turn_on(self, result)
 
-  @moved_on(turn)
+  @moved_on(turn, @setup.rival)
 }
 
 // The round after the page's own turn. The seed settles which of several good turns that is.
@@ -116,14 +123,34 @@ pub fn Round.answered(self, seed: Int) -> Round {
   }
 
   skill = @setup.rival.skill else panic("a friend plays their own turns")
-  @moved_on(opponent.choose(@game, skill, seed))
+  @moved_on(opponent.choose(@game, skill, seed), @setup.rival)
 }
 
-fn Round.moved_on(take self, turn: Turn) -> Round {
+fn Round.moved_on(take self, turn: Turn, rival: Rival) -> Round {
   require @game.allows(turn)
-  proved require is_fair(@setup, @game, turn)
+  proved require is_fair(@setup, rival, @game, turn)
 
-  Round { ..self, game: @game.after(turn), turns: @turns + [turn] }
+  Round { ..self, game: @game.after(turn), turns: @turns + [turn], rivals: @rivals + [rival] }
+}
+
+pub fn Round.can_switch(self) -> Bool {
+  claim result == (@setup.rival != :friend and not @game.is_over())
+
+  @setup.rival != :friend and not @game.is_over()
+}
+
+// The same round, with the page at another strength from its next turn.
+pub fn Round.switched_to(self, rival: Rival) -> Round {
+  require @can_switch() and rival != :friend
+  claim result.setup == Setup { ..@setup, rival }
+
+  // The cord, the locks and whose turn it is all stay, and a switch is neither a turn nor help.
+  claim result.board == @board and result.game == @game
+  claim result.is_pages_turn() == @is_pages_turn() and result.can_take_back() == @can_take_back()
+  claim result.turns == @turns and result.rivals == @rivals
+  claim result.is_helped == @is_helped and result.practice_from == @practice_from
+
+  Round { ..self, setup: Setup { ..@setup, rival } }
 }
 
 // Taking back undoes a person's last turn, along with any answer that the page has made to it.
@@ -154,17 +181,17 @@ pub fn Round.practice_before(self, at: Int) -> Round {
   claim result.board == @board and result.setup == @setup and result.turns == @turns[..at]
   claim result.practice_from == at and not result.game.is_over() and not result.can_take_back()
 
-  proof is_fair_throughout(@board, @setup, @turns, at + 1)
+  proof is_fair_throughout(@board, @setup, @turns, @rivals, at + 1)
   Round { ..@rewound(at), practice_from: at }
 }
 
 // The position just before one of the turns, counting from 0.
 pub fn Round.game_before(self, at: Int) -> Game {
   require 0 <= at < @turns.size
-  claim reached(@board, @setup, @turns[..at]) == result and result.allows(@turns[at])
+  claim @reached_after(at) == result and result.allows(@turns[at])
   claim result.braid.has_shape_of(@board)
 
-  proof is_fair_throughout(@board, @setup, @turns, at + 1)
+  proof is_fair_throughout(@board, @setup, @turns, @rivals, at + 1)
   @rewound(at).game
 }
 
@@ -172,13 +199,15 @@ pub fn Round.game_before(self, at: Int) -> Game {
 fn Round.rewound(self, count: Int) -> Round {
   require 0 <= count <= @turns.size
   claim result.board == @board and result.setup == @setup and result.turns == @turns[..count]
+  claim result.rivals == @rivals[..count]
 
   var round = @again(@setup)
   for at in 0..count {
     invariant round.board == @board and round.setup == @setup and round.turns == @turns[..at]
+    invariant round.rivals == @rivals[..at]
 
-    proof is_fair_throughout(@board, @setup, @turns, at + 1)
-    round = round.moved_on(@turns[at])
+    proof is_fair_throughout(@board, @setup, @turns, @rivals, at + 1)
+    round = round.moved_on(@turns[at], @rivals[at])
   }
 
   round
@@ -190,42 +219,59 @@ pub fn Round.hinted(self) -> Round {
   Round { ..self, is_helped: true }
 }
 
-// The same players have got one legal turn further, and that's the turn that's reported. A turn
-// neither counts as help nor washes it off, and practice stays practice.
+// The same players have got one legal turn further, and that's the turn that's reported, at the
+// strength that was marked. A turn neither counts as help nor washes it off, and practice stays
+// practice.
 pub spec fn is_one_turn_on(before: Round, after: Round) -> Bool {
   turn = after.last_turn() else return false
   after.setup == before.setup
     and after.turns == before.turns + [turn]
+    and after.rivals == before.rivals + [before.setup.rival]
     and after.is_helped == before.is_helped
     and after.practice_from == before.practice_from
     and before.game.allows(turn)
     and after.game == before.game.after(turn)
 }
 
-// The position after these turns, or none if one of them isn't fair.
-pub spec fn reached(board: Braid, setup: Setup, turns: [Turn]) -> Game? {
-  require deal.is_as_promised(board)
+// The position after this round's first `count` turns.
+pub spec fn Round.reached_after(self, count: Int) -> Game? {
+  require 0 <= count <= @turns.size
 
-  last = turns.last() else return Game.start(board, setup.first_mover())
-  before = try reached(board, setup, turns[..turns.size - 1])
-  if is_fair(setup, before, last) { before.after(last) } else { none }
+  reached(@board, @setup, @turns[..count], @rivals[..count])
 }
 
-pub spec fn is_fair(setup: Setup, game: Game, turn: Turn) -> Bool {
-  must_win = setup.is_page(game.mover)
-    and are_few(game.braid.open_count(), setup.rival)
-    and solver.is_won(game)
+// The position after these turns, or none if one of them isn't fair.
+pub spec fn reached(board: Braid, setup: Setup, turns: [Turn], rivals: [Rival]) -> Game? {
+  require deal.is_as_promised(board) and rivals.size == turns.size
+
+  last = turns.last() else return Game.start(board, setup.first_mover())
+  at = turns.size - 1
+  before = try reached(board, setup, turns[..at], rivals[..at])
+  if is_fair(setup, rivals[at], before, last) { before.after(last) } else { none }
+}
+
+// A turn is held to the strength that it was taken at. A friend and the page never change places.
+pub spec fn is_fair(setup: Setup, rival: Rival, game: Game, turn: Turn) -> Bool {
+  if (rival == :friend) != (setup.rival == :friend) { return false }
+  must_win =
+    setup.is_page(game.mover) and are_few(game.braid.open_count(), rival) and solver.is_won(game)
   if must_win { solver.is_winning(game, turn) } else { game.allows(turn) }
 }
 
-proof fn is_fair_throughout(board: Braid, setup: Setup, turns: [Turn], count: Int) {
-  require deal.is_as_promised(board) and 0 <= count <= turns.size
-  claim if reached(board, setup, turns) is not none {
-    reached(board, setup, turns[..count]) is not none
+proof fn is_fair_throughout(
+  board: Braid,
+  setup: Setup,
+  turns: [Turn],
+  rivals: [Rival],
+  count: Int,
+) {
+  require deal.is_as_promised(board) and 0 <= count <= turns.size and rivals.size == turns.size
+  claim if reached(board, setup, turns, rivals) is not none {
+    reached(board, setup, turns[..count], rivals[..count]) is not none
   }
 
   if count < turns.size {
-    is_fair_throughout(board, setup, turns[..turns.size - 1], count)
+    is_fair_throughout(board, setup, turns[..turns.size - 1], rivals[..turns.size - 1], count)
   }
 }
 

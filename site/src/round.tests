@@ -110,3 +110,39 @@ test "taking back goes to where the round stood before a person's last turn" (
 
   expect not round.can_take_back()
 }
+
+test "however often it's switched, the page plays at the marked strength, and the past stands" (
+  setup: Setup,
+  seed: u16,
+) {
+  var rng = random.new(seed), marked = Rival.gentle, positions = List<Game>()
+  var round = Round(deal.pick(setup.size, none, seed), Setup { ..setup, rival: marked })
+  while not round.game.is_over() {
+    before = round.game
+    if rng.chance(0.4) {
+      marked = if marked == :sharp { :gentle } else { :sharp }
+      round = round.switched_to(marked)
+      expect round.game == before
+    } else if round.can_take_back() and rng.chance(0.2) {
+      round = round.taken_back()
+      positions.truncate(round.turns.size)
+    } else if round.is_pages_turn() {
+      positions.push(before)
+      round = round.answered(seed)
+      expect round.last_turn()
+        == opponent.choose(before, if marked == :sharp { :sharp } else { :gentle }, seed)
+    } else {
+      positions.push(before)
+      turns = before.turns()
+      round = round.after(turns[rng.below(turns.size)])
+    }
+
+    expect round.setup.rival == marked
+  }
+
+  expect not round.can_switch() and positions.size == round.turns.size
+  for at, position in positions {
+    practice = round.practice_before(at)
+    expect practice.game == position and practice.setup.rival == marked
+  }
+}

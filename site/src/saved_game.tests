@@ -2,7 +2,6 @@ import random
 import sim
 import ./braid { Way }
 import ./model
-import ./setup { Rival }
 
 fn board(code: Str) -> Braid { deal.by_code(code) else panic("no such board") }
 
@@ -15,6 +14,10 @@ fn between_friends(turns: [Turn]) -> SavedGame {
 test "a game comes back as it stood after any turn but its last" (setup: Setup, seed: u16) {
   var rng = random.new(seed), round = Round(deal.pick(setup.size, none, seed), setup)
   while not round.game.is_over() {
+    if round.can_switch() and rng.chance(0.3) {
+      round = round.switched_to(if round.setup.rival == :sharp { :gentle } else { :sharp })
+    }
+
     expect json.decode<SavedGame>(json.encode(SavedGame(round))).resume(round.board) == round
 
     // Most turns in the list use the lock, so it's often kept on purpose.
@@ -35,6 +38,7 @@ test "practice comes back as practice, from wherever it began" {
     board("313"),
     Setup { rival: :friend },
     [over(0), over(1, lock: 4), over(2)],
+    [:friend, :friend, :friend],
     false,
   ) else panic("they're fair")
   practice = round.practice_before(each(0..3)).after(over(6))
@@ -84,6 +88,20 @@ test "a saved game can't have the page throw away a win that it would have seen"
   }
 }
 
+test "a saved turn is held to the strength that it was taken at, whichever is marked now" {
+  (then, now) = (each(Rival.all), each(Rival.all))
+  opening = Round(board("2122"), Setup { rival: now, side: :circle, starter: :rival })
+  blunder = opening.game.turns().first_where(turn => model.mover_wins(opening.game.after(turn)))
+  saved = SavedGame {
+    ..SavedGame(opening),
+    turns: [blunder else panic("there is one")],
+    rivals: [then],
+  }
+
+  expect (saved.resume(opening.board) is not none)
+    == ((then, now) is (:gentle, :gentle) | (:gentle, :sharp) | (:friend, :friend))
+}
+
 // These are the hardest positions in opponent.tests, with the page to move.
 test "resuming the hardest games takes no more than two searches' work" {
   (code, third, way) = each(("2414", 9, Way.under), ("24122", 7, Way.over))
@@ -94,7 +112,8 @@ test "resuming the hardest games takes no more than two searches' work" {
     Turn { at: third + 1, way },
   ]
   setup = Setup { side: :circle, rival: :sharp, starter: :rival }
-  round = Round.replayed(board(code), setup, turns, false) else panic("they're fair")
+  round = Round.replayed(board(code), setup, turns, List.filled(4, Rival.sharp), false)
+    else panic("they're fair")
   saved = SavedGame(round.answered(1))
   expect sim.bytes_allocated(() => { _ = saved.resume(round.board) }) < 30_000_000
 }
