@@ -17,6 +17,14 @@ pub view Help(on.close) {
       </li>
       <li>"When every crossing is decided, the cord is pulled tight to show who has won."</li>
     </ol>
+    <p>
+      "Against the page, "
+      <b>"Gentle"</b>
+      " and "
+      <b>"Sharp"</b>
+      " on its card change how well it plays, from its next turn. You can switch at any point of a "
+      "game. It isn’t a turn, and doesn’t count as help."
+    </p>
     <h3>"Some advice"</h3>
     <p>
       "A twist is a run of crossings between the same two strands. An over and an under in one "

@@ -8,7 +8,7 @@ import ./opponent { Hint }
 import ./record
 import ./round { Round }
 import ./saved_game { SavedGame }
-import ./setup { Setup }
+import ./setup { Rival, Setup }
 
 // Long enough to see one's own turn land before the page answers it.
 const thinking_time = 900ms
@@ -45,6 +45,13 @@ pub fn replay() { begin(@round.again(@round.setup)) }
 
 pub fn swap_sides() {
   begin(@round.again(Setup { ..@round.setup, side: @round.setup.side.other() }))
+}
+
+// The draft and any hint stay, since the position does.
+pub fn switch_to(rival: Rival) {
+  if not @round.can_switch() or rival == @round.setup.rival { return }
+  set_round(@round.switched_to(rival))
+  @saved_setup.change(setup => setup.rival = rival)
 }
 
 // Starts practice just before one of this game's turns.
@@ -86,9 +93,10 @@ task name_board_in_address {
   router.replace("?board={deal.code(@board)}")
 }
 
+// A switch doesn't start the wait again. The strength is read once the wait is over.
 task answer {
   run while @is_pages_turn
-  restart on @round
+  restart on @game
 
   await sleep(thinking_time)
   move_on(@round.answered(roll()))

@@ -10,6 +10,7 @@
 
 li {
   display: grid;
+  align-content: start;
   margin: 0;
   padding: 0.6rem 0.8rem;
   border: 1px solid var(--border);
@@ -25,3 +26,9 @@ strong { color: var(--side); font: 600 1.2rem var(--font-heading) }
 small { display: flex; align-items: center; gap: 0.35em; margin-top: 0.2rem; color: var(--muted-foreground) }
 
 .spent { opacity: 0.6 }
+
+/* The buttons' room is kept when they go, so that the cord doesn't jump as the film starts. */
+.strength { height: 1.9rem; margin: 0.35rem -0.3rem 0 }
+.strength > div { display: flex; gap: 0.25rem; height: 100% }
+.strength button { flex: auto; gap: 0.15em; min-width: 0; min-height: 0; padding: 0; background: var(--background) }
+.strength [aria-pressed="true"] { color: var(--gold); box-shadow: inset 0 0 0 2px var(--gold) }

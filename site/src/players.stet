@@ -1,7 +1,8 @@
-// Who hopes for what, whose turn it is, and who still has a lock.
+// Who hopes for what, whose turn it is, who still has a lock, and how well the page plays.
 import icons { Icon }
 import ./game { Game, Side }
 import ./play
+import ./setup { Rival }
 
 pub view Players(game: Game) {
   <ul class="players" aria-label="Players">
@@ -21,5 +22,22 @@ view Player(game: Game, side: Side) {
       <Icon name={icons.lock}/>
       if @has_lock { "Lock unused" } else { "Lock used" }
     </small>
+    if play.round.setup.is_page(side) {
+      <div class="strength">
+        if play.round.can_switch() { <Strengths/> }
+      </div>
+    }
   </li>
+}
+
+view Strengths() {
+  <div role="group" aria-label="How well the page plays">
+    for rival in [Rival.gentle, Rival.sharp] {
+      is_marked = play.round.setup.rival == rival
+      <button class="small" aria-pressed={is_marked} on.click={play.switch_to(rival)}>
+        if is_marked { <Icon name={icons.check}/> }
+        {rival.label}
+      </button>
+    }
+  </div>
 }
