@@ -85,12 +85,16 @@ main {
   main { grid-template: "players" "stage" "panel" / minmax(0, 1fr); gap: 0.6rem }
 }
 
-/* While looking back, the cord stays in view as the list scrolls, if there's room for both. */
+/* While looking back, the cord stays in view as the list scrolls, if there's room for both.
+   --above-list is how much of the list's top it covers. */
+.studying .panel { --above-list: 0px; display: flex; flex-direction: column }
+
 @media (width > 56rem) {
   .studying .stage { position: sticky; top: 1rem }
 }
 
 @media (max-width: 56rem) and (max-aspect-ratio: 2 / 3) {
-  .studying { display: flex; flex-direction: column }
+  .studying { display: flex; flex-direction: column; container-type: inline-size }
+  .studying .panel { --above-list: 100cqw }
   .studying .stage { position: sticky; top: 0; z-index: 1; background-color: var(--background) }
 }

@@ -68,7 +68,7 @@ view Title() {
 }
 
 view Stage() {
-  <div class="stage">
+  <div id="stage" class="stage">
     if study.judged is some(judged) {
       <PastBoard judged={judged}/>
     } else if playback.reel is some(film) {

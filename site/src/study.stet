@@ -35,6 +35,14 @@ pub fn close() {
   Window.focus("look-back")
 }
 
+// The list may have been scrolled a long way. It goes back to the top of the page, and then down
+// only as far as a short screen needs to show the cord.
+pub fn play_from_here() {
+  play.practice_before(@picked)
+  Window.scroll("html", 0, 0)
+  Window.scroll_into_view("stage")
+}
+
 pub fn has_turn(at: Int) -> Bool { @opened?.turns.get(at) is not none }
 
 // A step past either end leaves it where it is.

@@ -1,7 +1,17 @@
-.summary { display: grid; gap: 0.6rem }
+/* With no box of its own, its buttons can stay in reach for the whole length of the panel. */
+.summary { display: contents }
 .summary h2 { margin: 0; font-size: 1.4rem; font-weight: 500; outline: none }
-.summary .row { flex-wrap: nowrap; gap: 0.4rem }
 .summary button { flex: 1 }
+
+.summary .row {
+  position: sticky;
+  top: var(--above-list);
+  flex-wrap: nowrap;
+  gap: 0.4rem;
+  margin-block: -0.8rem -0.4rem;
+  padding-block: 0.4rem;
+  background: var(--background);
+}
 
 /* The buttons stay put from one turn to the next, however many lines are under them. */
 .past-turn { display: grid; flex: 1; align-content: start; gap: inherit; min-height: 0; padding-top: 2cqw }

@@ -16,5 +16,8 @@ li { margin: 0 }
 button.turn { width: 100%; padding: 0.3rem 0.4rem 0.3rem 0; align-items: start; text-align: left; white-space: normal }
 button.turn[aria-current="true"] { background: var(--accent); box-shadow: inset 0 0 0 2px var(--gold) }
 
+/* A turn that's reached by keyboard mustn't be left under the cord or the buttons. */
+button.turn { scroll-margin-top: calc(var(--above-list) + 3.5rem) }
+
 .slip { grid-column: 2; color: var(--better) }
 .slip :global(svg) { margin-right: 0.3em }
