@@ -117,6 +117,10 @@ pub fn Round.answered(self, seed: Int) -> Round {
   claim terminates
   claim never panics except ["deep recursion"]
 
+  // It plays at the strength that's marked now, whatever it was for earlier turns.
+  claim result.last_turn()
+    == opponent.choose(@game, if @setup.rival == :sharp { :sharp } else { :gentle }, seed)
+
   // If the page could force a win, it still can, whatever the reply.
   claim if are_few(@game.braid.open_count(), @setup.rival) and solver.is_won(@game) {
     not solver.is_won(result.game)
@@ -133,11 +137,7 @@ fn Round.moved_on(take self, turn: Turn, rival: Rival) -> Round {
   Round { ..self, game: @game.after(turn), turns: @turns + [turn], rivals: @rivals + [rival] }
 }
 
-pub fn Round.can_switch(self) -> Bool {
-  claim result == (@setup.rival != :friend and not @game.is_over())
-
-  @setup.rival != :friend and not @game.is_over()
-}
+pub fn Round.can_switch(self) -> Bool { @setup.rival != :friend and not @game.is_over() }
 
 // The same round, with the page at another strength from its next turn.
 pub fn Round.switched_to(self, rival: Rival) -> Round {

@@ -11,9 +11,7 @@ pub view Summary(review: Review) {
       {words.summary(play.round.setup.name_of(review.loser), review.lost_at)}
     </h2>
     <div class="row">
-      <button class="primary" on.click={study.play_from_here()}>
-        "Play from here"
-      </button>
+      <button class="primary" on.click={study.play_from_here()}>"Play from here"</button>
       <button on.click={study.close()}>"Back to the verdict"</button>
     </div>
   </section>
