@@ -7,6 +7,8 @@ import { runTests } from "./chromium.mjs"
 const listed = tab => tab.texts(".turns li")
 const score = async tab => (await tab.texts(".tally")).join()
 const strength = async tab => (await tab.texts(".strength [aria-pressed=true]")).join()
+const storage = tab => tab.run(() => ({ ...sessionStorage }))
+const setStorage = (tab, values) => tab.run(it => { Object.assign(sessionStorage, it) }, values)
 const helpedWin = "Against the page: 1 won (1 with help), 0 lost"
 
 // Decides a crossing, or else the first free one, and waits for any answer.
@@ -31,7 +33,7 @@ async function travel(tab, distance) {
 async function win(tab, adviser = tab) {
   while ((await tab.texts(".peg:enabled")).length > 0) {
     if (adviser != tab) {
-      await adviser.run(game => { sessionStorage.game = game }, await tab.run(() => sessionStorage.game))
+      await setStorage(adviser, await storage(tab))
       await adviser.reload()
     }
 
@@ -122,6 +124,76 @@ await runTests({
       await travel(tab, -1)
       assert.deepEqual(await tab.texts("main"), before)
     }
+  },
+
+  async "a game whose save once failed still catches up"(openTab) {
+    const tab = await openTab()
+    await tab.start("313", "A friend")
+    await tab.run(() => {
+      const { setItem } = Storage.prototype
+      Storage.prototype.setItem = function (...values) {
+        if (window.isFull) throw Error("full")
+        setItem.apply(this, values)
+      }
+      window.isFull = true
+    })
+    await play(tab, 1)
+    await tab.run(() => window.isFull = false)
+    await play(tab, 2)
+    await reopen(tab, "313")
+    for (const crossing of [3, 4, 5, 6, 7]) await play(tab, crossing)
+    await travel(tab, -2)
+    assert.deepEqual(await listed(tab), [])
+  },
+
+  async "a page that's loaded with an old copy of the tab's storage catches up"(openTab) {
+    const tab = await openTab()
+    await tab.start("313", "A friend")
+    await play(tab, 1)
+    const old = await storage(tab)
+    await reopen(tab, "313")
+    for (const [crossings, count] of [[[2], 2], [[3, 4, 5, 6, 7], 0]]) {
+      for (const crossing of crossings) await play(tab, crossing)
+      await setStorage(tab, old)
+      await tab.reload()
+      assert.equal((await listed(tab)).length, count)
+    }
+  },
+
+  async "a game that's copied to another tab goes on as two"(openTab) {
+    const tab = await openTab(), copy = await openTab()
+    await tab.start("313", "A friend")
+    await play(tab, 1)
+    await reopen(tab, "313")
+    await copy.open("313")
+    await setStorage(copy, await storage(tab))
+    await copy.reload()
+    await play(tab, 2)
+    await tab.leave()
+    await play(copy, 7)
+    await copy.leave()
+    await tab.go(-3)
+    await travel(copy, -1)
+    assert.deepEqual((await listed(tab)).slice(1), ["2. Circle put crossing 2 over."])
+    assert.deepEqual((await listed(copy)).slice(1), ["2. Circle put crossing 7 over."])
+  },
+
+  async "a save that's edited by hand is believed"(openTab) {
+    const tab = await openTab()
+    await tab.start("313", "A friend")
+    await play(tab, 1)
+    await tab.run(() => { sessionStorage.game = sessionStorage.game.replace("over", "under") })
+    await tab.reload()
+    assert.deepEqual(await listed(tab), ["1. Knot put crossing 1 under."])
+  },
+
+  async "a turn that the page was thinking about is taken after Back"(openTab) {
+    const tab = await openTab()
+    await tab.start("313", "Sharp")
+    await tab.press("Crossing 4", "Over")
+    await tab.leave()
+    await travel(tab, -1)
+    await tab.until(() => document.querySelectorAll(".turns li").length == 2)
   },
 
   async "a last turn that the page was thinking about is taken and counted once"(openTab) {

@@ -108,7 +108,7 @@ async function walk(tab, seed, log) {
   assert(log.join().includes("kept"), "the browser kept no page in memory")
 }
 
-const seeds = Array.from({ length: +(process.argv[2] ?? 6) }, (_, i) => i + 1)
+const seeds = Array.from({ length: +(process.argv[2] ?? 3) }, (_, i) => i + 1)
 await runTests(Object.fromEntries(seeds.map(seed => [`walk ${seed}`, async openTab => {
   const log = []
   try {

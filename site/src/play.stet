@@ -1,41 +1,53 @@
 // The game on the table, and the turn that's being put together.
+import page
 import router
 import storage
 import ./braid { Way }
 import ./deal
 import ./game { Side, Turn }
+import ./keeping
 import ./opponent { Hint }
 import ./record
 import ./round { Round }
-import ./saved_game { SavedGame }
 import ./setup { Rival, Setup }
 
 // Long enough to see one's own turn land before the page answers it.
 const thinking_time = 900ms
 
-const game_key = "game"
-
 // Nothing in a draft is part of the game until a way is chosen.
 pub data Draft { selected: Int? = none, lock: Int? = none, preview: Way? = none }
 
-live saved_setup = storage.slot("setup", Setup {})
-live kept = storage.slot<SavedGame?>(game_key, none, area: :session)
+// Several pages in a tab's history may be showing one game, which they know by its id. Practice
+// keeps the id of the game that it replaces.
+data Current { id: Text, round: Round }
 
-pub var round = first_round(@saved_setup.value, @kept.value)
+live saved_setup = storage.slot("setup", Setup {})
+
+var current = first_game(@saved_setup.value)
 pub var draft = Draft {}
 pub var hint: Hint? = none
 
+// A page that has been left can still run for a moment, and mustn't play on.
+var is_left = false
+
+pub live round = @current.round
 pub live game = @round.game
 pub live board = @round.board
 pub live is_pages_turn = @round.is_pages_turn()
 pub live is_players_turn = @round.is_players_turn()
 pub live can_undo = @round.can_take_back()
 
-fn first_round(setup: Setup, saved: SavedGame?) -> Round {
+fn first_game(setup: Setup) -> Current {
+  (id, saved) = keeping.left_in_tab()
   linked = deal.by_code(router.query("board") else "")
-  if linked is some(named) and saved?.resume(named) is some(resumed) { return resumed }
-  Round(linked else deal.pick(setup.size, none, roll()), setup)
+  if linked is some(named) and saved?.resume(named) is some(resumed) {
+    return Current { id, round: resumed }
+  }
+
+  with_new_id(Round(linked else deal.pick(setup.size, none, roll()), setup))
 }
+
+fn with_new_id(fresh: Round) -> Current { Current { id: page.uuid(), round: fresh } }
 
 fn roll() -> Size { Random.below(1_000_000) }
 
@@ -60,28 +72,43 @@ pub fn practice_before(at: Int) {
   clear_draft()
 }
 
-fn set_round(next: Round) {
-  @round = next
-  save_round()
+fn set_round(next: Round) { set_current(Current { ..@current, round: next }) }
+
+fn set_current(next: Current) {
+  @current = next
+  keeping.save(@current.id, @round)
 }
 
-// The last save is removed first, so that it can't bring back an older position if this one fails.
-fn save_round() {
-  _ = Storage.set(:session, game_key, none)
-  if not @game.is_over() { @kept.set(SavedGame(@round)) }
-}
-
-// A game is saved before its first turn, since another tab may change the saved setup. Back can
-// also show this page again without loading it, after the tab has saved another board's game.
-task save_when_shown {
+// A game is saved before its first turn, since another tab may change the saved setup. Back and
+// Forward can show this page again without loading it, after another has played on in its game.
+task follow_history {
+  keeping.save(@current.id, @round)
   loop {
-    save_round()
+    await Window.wait_for(["pagehide"])
+    @is_left = true
+    keeping.leave(@current.id, @round)
     await Window.wait_for(["pageshow"])
+    @is_left = false
+    latest = caught_up()
+    if latest != @current { clear_draft() }
+    set_current(latest)
   }
 }
 
+// This page's game as it last stood in the tab, or else a fresh one on its board.
+fn caught_up() -> Current {
+  if keeping.is_only_copy and not @game.is_over() { return @current }
+  if keeping.latest(@current.id)?.resume(@board) is some(resumed) {
+    return Current { ..@current, round: resumed }
+  }
+
+  @saved_setup.read_again()
+  with_new_id(@round.again(@saved_setup.value))
+}
+
 fn begin(fresh: Round) {
-  set_round(fresh)
+  keeping.leave(@current.id, @round)
+  set_current(with_new_id(fresh))
   clear_draft()
   @saved_setup.set(fresh.setup)
 }
@@ -95,7 +122,7 @@ task name_board_in_address {
 
 // A switch doesn't start the wait again. The strength is read once the wait is over.
 task answer {
-  run while @is_pages_turn
+  run while @is_pages_turn and not @is_left
   restart on @game
 
   await sleep(thinking_time)

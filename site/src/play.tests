@@ -116,7 +116,7 @@ test "a saved game that's nonsense or unfair is dropped, and nothing else is" {
   tab.reload()
   expect open_count(tab) == 7 and tab.address().ends_with("=313") and tab.is_disabled("Take back")
   expect tab.texts(css(".tally, .tied p")) == ["Against the page: 3 won, 5 lost", "6₁ stevedore"]
-  expect tab.stored_keys(:session) == ["game"]
+  expect tab.stored_keys(:session) == ["game", "game_label"]
 }
 
 test "when a turn can't be saved, play goes on, and no older position comes back" {
