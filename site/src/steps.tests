@@ -1,5 +1,5 @@
 // Steps and questions that the page tests share.
-import test_tabs { BrowserTab, css, open_tab, role, wait }
+import test_tabs { BrowserTab, css, open_blank_tab, open_tab, role, wait }
 import ./deal
 import ./game { Game, Side, Turn }
 import ./model
@@ -7,11 +7,15 @@ import ./model
 // Opens a board, after pressing these buttons in the New game form.
 pub fn open_board(code: Str, choices: [Str]) -> BrowserTab {
   tab = open_tab("/")
+  choose(tab, code, choices)
+  tab
+}
+
+fn choose(tab: BrowserTab, code: Str, choices: [Str]) {
   tab.click("New game")
   for choice in choices { tab.click(role(:button, choice)) }
   tab.click("Lay out the cord")
   tab.visit("/?board={code}")
-  tab
 }
 
 pub fn friends(code: Str) -> BrowserTab { open_board(code, ["A friend"]) }
@@ -100,4 +104,14 @@ pub fn summary(tab: BrowserTab) -> Text { tab.texts(css(".summary h2")).join("")
 // The turns that the list marks, each with its better turn, as in "3: put crossing 4 over."
 pub fn slips(tab: BrowserTab) -> List<Text> {
   listed(tab).filter_map(row => "{row.cut('.').0}: {try row.cut_text("A slip. Better: ").1}")
+}
+
+// Opens a board on a touch screen, after pressing these buttons in the New game form.
+pub fn on_touch_screen(width: Int, height: Int, code: Str, choices: [Str]) -> BrowserTab {
+  tab = open_blank_tab()
+  tab.add_touch_screen()
+  tab.resize(width, height)
+  tab.visit("/")
+  choose(tab, code, choices)
+  tab
 }
