@@ -55,7 +55,7 @@ main {
 
 .panel { display: grid; grid-area: panel; align-content: start; gap: 1rem }
 
-.cord { display: block; width: 100%; height: 100%; overflow: visible }
+.cord { display: block; width: 100%; aspect-ratio: 1; overflow: visible }
 
 .practice { position: absolute; top: 0.3rem; left: 0; margin: 0 }
 .practice b { display: block; padding: 0.1rem 0.6rem; border: 1px solid; border-radius: 1rem; color: var(--gold) }
@@ -80,6 +80,13 @@ main {
 .dial h2 { margin: 0; font-size: 5.6cqw; font-weight: 500; line-height: 1.1 }
 .dial p { margin: 0 }
 
+/* A small ring has no room for a past turn and its arrows, so they go under the cord. */
+.studying { --under-cord: 5.5rem }
+
+@container (width < 34rem) {
+  .studying .dial { position: static; height: var(--under-cord) }
+}
+
 @media (max-width: 56rem) {
   .page { padding-inline: 0.6rem }
   main { grid-template: "players" "stage" "panel" / minmax(0, 1fr); gap: 0.6rem }
@@ -90,11 +97,15 @@ main {
 .studying .panel { --above-list: 0px; display: flex; flex-direction: column }
 
 @media (width > 56rem) {
-  .studying .stage { position: sticky; top: 1rem }
+  .studying .stage { position: sticky; top: 0.5rem }
 }
 
 @media (max-width: 56rem) and (max-aspect-ratio: 2 / 3) {
   .studying { display: flex; flex-direction: column; container-type: inline-size }
   .studying .panel { --above-list: 100cqw }
   .studying .stage { position: sticky; top: 0; z-index: 1; background-color: var(--background) }
+
+  @container (width < 34rem) {
+    .studying .panel { --above-list: calc(100cqw + var(--under-cord)) }
+  }
 }

@@ -1,3 +1,5 @@
+.crossings { position: absolute; top: 0; width: 100%; aspect-ratio: 1 }
+
 .number-tag, .mark {
   --peg: max(6cqw, 26px);
   position: absolute;

@@ -14,7 +14,7 @@ pub view PastBoard(judged: Judged) {
   <svg class="cord" viewBox="-500 -500 1000 1000" role="img" aria-label="The cord">
     <MarkedRope ring={@ring} braid={@braid} marked={judged.turn.at}/>
   </svg>
-  <div role="group" aria-label="Crossings">
+  <div class="crossings" role="group" aria-label="Crossings">
     <Marks ring={@ring} braid={@braid} turn={judged.turn} kind={:played}/>
     if judged.better is some(better) {
       <Marks ring={@ring} braid={@braid} turn={better} kind={:better}/>

@@ -17,7 +17,7 @@ pub view Summary(review: Review) {
   </section>
 }
 
-// This is inside the ring, so that on any screen a turn can be stepped to and read beside its cord.
+// This stays with the cord, so that on any screen a turn can be stepped to and read beside it.
 pub view PastTurn(judged: Judged) {
   live mover = judged.before.mover
 
