@@ -1,7 +1,7 @@
 .crossings { position: absolute; top: 0; width: 100%; aspect-ratio: 1 }
 
 .number-tag, .mark {
-  --peg: max(6cqw, 26px);
+  --peg: max(6cqw, 22px);
   position: absolute;
   display: grid;
   place-items: center;
@@ -52,3 +52,12 @@
 
 .played b { bottom: 100%; border-radius: 1em }
 .better b { top: 100% }
+
+/* On a small cord, labels.stet finds room for each word. It knows these sizes. */
+@container (width < 27rem) {
+  .mark b[data-position] { --reach: calc(50% + max(4cqw, 14px)); inset: auto }
+  .mark b[data-position="above"] { bottom: var(--reach) }
+  .mark b[data-position="below"] { top: var(--reach) }
+  .mark b[data-position="left"] { right: var(--reach) }
+  .mark b[data-position="right"] { left: var(--reach) }
+}

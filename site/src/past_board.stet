@@ -1,9 +1,9 @@
 // The cord as it stood just before a turn, with that turn and any better one marked on it.
 import icons { Icon }
 import ./board_view { MarkedRope }
-import ./braid { Braid }
-import ./cord { Point, Ring }
+import ./cord { Ring }
 import ./game { Game, Turn }
+import ./labels { Position, Wanted }
 import ./review { Judged }
 import ./words
 
@@ -15,23 +15,15 @@ pub view PastBoard(judged: Judged) {
     <MarkedRope ring={@ring} braid={@braid} marked={judged.turn.at}/>
   </svg>
   <div class="crossings" role="group" aria-label="Crossings">
-    <Marks ring={@ring} braid={@braid} turn={judged.turn} kind={:played}/>
-    if judged.better is some(better) {
-      <Marks ring={@ring} braid={@braid} turn={better} kind={:better}/>
-    }
+    <Marks ring={@ring} judged={judged}/>
     for at in 0..@braid.crossings.size { <Number ring={@ring} game={judged.before} at={at}/> }
   </div>
 }
 
-// A decided crossing's number goes beside it, so that it doesn't hide which strand is on top.
 view Number(ring: Ring, game: Game, at: Int) {
   live way = game.braid.crossings.get(at)?.way
   live is_locked = game.locked == at
-  live place = if @way is none {
-    cord.crossing_place(ring, game.braid, at)
-  } else {
-    cord.beside_crossing(ring, game.braid, at)
-  }
+  live place = labels.number_place(ring, game.braid, at)
 
   <span
     class="number-tag"
@@ -47,30 +39,37 @@ view Number(ring: Ring, game: Game, at: Int) {
   </span>
 }
 
-type Kind = played | better
-
-view Marks(ring: Ring, braid: Braid, turn: Turn, kind: Kind) {
-  <Mark
-    place={cord.crossing_place(ring, braid, turn.at)}
-    kind={kind}
-    at={turn.at}
-    word={turn.way.name}
-  />
-  if turn.lock is some(at) {
-    <Mark place={cord.crossing_place(ring, braid, at)} kind={kind} at={at} word="lock"/>
-  }
+table Kind | usual: Position {
+  played   | :above
+  better   | :below
 }
 
-view Mark(place: Point, kind: Kind, at: Int, word: Str) {
-  <span
-    class="mark {kind.name}"
-    style.left="{percent(place.x)}%"
-    style.top="{percent(place.y)}%"
-    role="img"
-    aria-label="Crossing {at + 1}, {kind.name}: {word}"
-  >
-    <b>{word}</b>
-  </span>
+data Mark { kind: Kind, at: Int, word: Text }
+
+fn marks_of(turn: Turn?, kind: Kind) -> List<Mark> {
+  taken = turn else return []
+  choice = Mark { kind, at: taken.at, word: taken.way.name }
+  if taken.lock is some(at) { [choice, Mark { kind, at, word: "lock" }] } else { [choice] }
+}
+
+view Marks(ring: Ring, judged: Judged) {
+  live braid = judged.before.braid
+  live marks = marks_of(judged.turn, :played) + marks_of(judged.better, :better)
+  live positions =
+    labels.arrange(ring, @braid, @marks.map(mark => Wanted { at: mark.at, usual: mark.kind.usual }))
+
+  for i, mark in @marks key i {
+    place = cord.crossing_place(ring, @braid, mark.at)
+    <span
+      class="mark {mark.kind.name}"
+      style.left="{percent(place.x)}%"
+      style.top="{percent(place.y)}%"
+      role="img"
+      aria-label="Crossing {mark.at + 1}, {mark.kind.name}: {mark.word}"
+    >
+      <b data-position={@positions[i].name}>{mark.word}</b>
+    </span>
+  }
 }
 
 fn percent(length: F64) -> F64 { 50.0 + length / 10.0 }

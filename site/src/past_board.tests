@@ -2,6 +2,8 @@
 import json
 import random
 import test_tabs { BoundingBox, BrowserTab, css }
+import ./braid { Braid }
+import ./cord { Point }
 import ./deal { BoardSize }
 import ./round { Round }
 import ./saved_game { SavedGame }
