@@ -33,4 +33,22 @@ await runTests({
     const { nodes } = await tab.send("Accessibility.getFullAXTree")
     assert(nodes.some(node => !node.ignored && node.name?.value == "Crossing 1, over"))
   },
+
+  async "through a game, its look back and practice, forced colors show just the same text"(openTab) {
+    const tab = await openTab()
+    await tab.start("2122", "A friend")
+    const turns = [2, 1, 3, 4, 5, 6, 7].flatMap(crossing => [`Crossing ${crossing}`, crossing % 3 ? "Over" : "Under"])
+    const presses = ["Hint", "Crossing 7", "Lock it", ...turns, "Skip", "Look back", "Play from here", "New game"]
+    for (const press of presses) {
+      await tab.press(press)
+
+      // The film's caption changes by itself.
+      if ((await tab.texts(".controls .ghost:enabled")).length > 0) continue
+      await forceColors(tab, false)
+      const ordinary = await painted(tab, "body")
+      await forceColors(tab, true)
+      assert.deepEqual(await painted(tab, "body"), ordinary, `the text differs after ${press}`)
+      if (press == "Look back") assert.equal((await painted(tab, ".crossings")).filter(Number).length, 7)
+    }
+  },
 })
