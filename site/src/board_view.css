@@ -30,9 +30,13 @@
 .peg.decided {
   background: none;
   box-shadow: none;
-  color: transparent;
   scale: 1.5;
   pointer-events: none;
 }
 
 .peg.latest { box-shadow: 0 0 0 0.25cqw var(--gold); scale: 1.7; transition: scale 0.5s }
+
+/* Forced colors leave out gradients and shadows, which are all that a peg is drawn with. */
+@media (forced-colors: active) {
+  .peg:not(.decided) { border: 2px solid; background-color: Canvas }
+}

@@ -52,6 +52,6 @@ view Peg(ring: Ring, braid: Braid, at: Int) {
     disabled={not play.is_players_turn or not play.game.is_free(at)}
     on.click={play.select(at)}
   >
-    if @lock_owner is none { "{at + 1}" } else { <Icon name={icons.lock}/> }
+    if @lock_owner is not none { <Icon name={icons.lock}/> } else if @way is none { "{at + 1}" }
   </button>
 }

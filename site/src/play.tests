@@ -5,7 +5,8 @@ import ./steps { decide_all, dial, friends, lock, open_board, open_count, play_o
 with test_tabs
 
 fn decided(tab: BrowserTab) -> List<Text> {
-  tab.texts(css(".peg.decided")).map(number => tab.name_of(css(".peg", text: number)))
+  pegs = List.filled_by(tab.count(css(".peg")), at => css(".peg.decided:nth-child({at + 1})"))
+  pegs.filter(peg => tab.count(peg) == 1).map(peg => tab.name_of(peg))
 }
 
 fn with_lock_standing() -> BrowserTab {
