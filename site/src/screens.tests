@@ -1,0 +1,40 @@
+// The smallest screens that README.md names.
+import test_tabs { BrowserTab, css }
+import ./steps { decide_all, listed, look_back, on_touch_screen, pick_turn }
+
+with test_tabs
+
+// Scrolling goes by whole pixels, and the cord's size doesn't.
+fn is_on_screen(tab: BrowserTab, target: Str, width: Int, height: Int) -> Bool {
+  tab.bounding_boxes(target).all(box => {
+    box.x > -1.0
+      and box.x + box.width < F64(width) + 1.0
+      and box.y > -1.0
+      and box.y + box.height < F64(height) + 1.0
+  })
+}
+
+// Unlike a click, this fails if something else is at the target's middle.
+fn touch(tab: BrowserTab, target: Str) {
+  box = tab.bounding_box(target)
+  tab.finger_down(target, box.width / 2.0, box.height / 2.0)
+  tab.finger_up()
+}
+
+fn practice_from_turn_two(width: Int, height: Int) -> BrowserTab {
+  tab = on_touch_screen(width, height, "222122", ["A friend"])
+  decide_all(tab, "ooooooooooo")
+  look_back(tab)
+  pick_turn(tab, 2)
+  tab.tap("Play from here")
+  tab
+}
+
+test "on a small phone held sideways, practice starts with the whole cord in view" {
+  set_time_limit(120s)
+
+  tab = practice_from_turn_two(640, 280)
+  expect is_on_screen(tab, css(".cord, .practice b"), 640, 280)
+  for target in ["Crossing 11", "Lock it", "Crossing 2", "Under"] { touch(tab, target) }
+  expect listed(tab)[1] == "2. Circle put crossing 2 under, and locked crossing 11."
+}
