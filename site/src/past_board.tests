@@ -13,7 +13,7 @@ import ./steps { decide, dial, enter, look_back, on_touch_screen, pick_turn }
 with test_tabs
 
 const screens: List<(Int, Int)> = [
-  (320, 568), (360, 640), (430, 740), (565, 900), (768, 1024), (932, 430), (1280, 800),
+  (640, 280), (320, 568), (360, 640), (430, 740), (565, 900), (768, 1024), (932, 430), (1280, 800),
 ]
 
 test "on a phone, the arrows hide neither word on a crossing that has both marks" {
@@ -91,6 +91,19 @@ test "the arrows are clear of every board's cord, and of wherever a mark or its 
   for arrow in tab.bounding_boxes(css(".dial button")) {
     expect arrow.width >= 44.0 and arrow.height >= 44.0
     expect is_clear_on_every_board(arrow, mark.width, mark.height + 2.0 * word.height, drawing)
+  }
+}
+
+test "so are the buttons that make a turn, and of wherever a peg can be" {
+  set_time_limit(120s)
+
+  (width, height) = each(screens)
+  tab = on_touch_screen(width, height, "313", ["A friend"])
+  peg = tab.bounding_box("Crossing 1")
+  tab.click("Crossing 2")
+  drawing = tab.bounding_box(css(".cord"))
+  for button in tab.bounding_boxes(css(".dial button")) {
+    expect is_clear_on_every_board(button, peg.width, peg.height, drawing)
   }
 }
 

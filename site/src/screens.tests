@@ -38,3 +38,19 @@ test "on a small phone held sideways, practice starts with the whole cord in vie
   for target in ["Crossing 11", "Lock it", "Crossing 2", "Under"] { touch(tab, target) }
   expect listed(tab)[1] == "2. Circle put crossing 2 under, and locked crossing 11."
 }
+
+test "on any screen, the whole cord and all that a turn needs are in view at once" {
+  set_time_limit(120s)
+
+  (width, height) =
+    each((640, 280), (568, 320), (915, 340), (844, 447), (900, 448), (320, 568), (360, 640))
+  tab = practice_from_turn_two(width, height)
+  needed = css(".cord, .practice b, .peg:enabled, .dial button, .dial p")
+  for crossing in 2..=11 {
+    touch(tab, "Crossing {crossing}")
+    expect is_on_screen(tab, needed, width, height)
+  }
+
+  touch(tab, "Over")
+  expect listed(tab)[1] == "2. Circle put crossing 11 over."
+}
