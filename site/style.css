@@ -60,6 +60,10 @@ main {
 .practice { position: absolute; top: 0.3rem; left: 0; margin: 0 }
 .practice b { display: block; padding: 0.1rem 0.6rem; border: 1px solid; border-radius: 1rem; color: var(--gold) }
 
+@container (width < 21rem) {
+  .practice { top: 0; font-size: 12px }
+}
+
 /* This fits inside the innermost strand. */
 .dial {
   position: absolute;
@@ -87,7 +91,19 @@ main {
   .studying .dial { position: static; height: var(--under-cord) }
 }
 
-@media (max-width: 56rem) {
+/* On a short screen the cord takes the whole height, and what would be in its ring goes beside it. */
+@media (height < 28rem) and (width >= 34rem) {
+  .stage {
+    --cord: min(100dvh, 100vw - 15rem);
+    --beside: min(100vw - var(--cord) - 2.5rem, 22rem);
+    width: var(--cord);
+    margin-right: var(--beside);
+  }
+
+  main .stage .dial { position: absolute; inset: 0 auto 0 100%; width: var(--beside); height: auto; font-size: 14px }
+}
+
+@media (max-width: 56rem), (height < 28rem) {
   .page { padding-inline: 0.6rem }
   main { grid-template: "players" "stage" "panel" / minmax(0, 1fr); gap: 0.6rem }
 }
@@ -96,7 +112,7 @@ main {
    --above-list is how much of the list's top it covers. */
 .studying .panel { --above-list: 0px; display: flex; flex-direction: column }
 
-@media (width > 56rem) {
+@media (width > 56rem) and (height >= 28rem) {
   .studying .stage { position: sticky; top: 0.5rem }
 }
 
