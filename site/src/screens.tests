@@ -54,3 +54,24 @@ test "on any screen, the whole cord and all that a turn needs are in view at onc
   touch(tab, "Over")
   expect listed(tab)[1] == "2. Circle put crossing 11 over."
 }
+
+fn expect_no_wider(tab: BrowserTab, width: Int) {
+  expect not tab.overflows_horizontally(css("html"))
+  expect not tab.overflows_horizontally(css("button:not(.peg)"))
+  for box in tab.bounding_boxes(css("button:not(.decided), input")) {
+    expect box.x >= 0.0 and box.x + box.width <= F64(width)
+  }
+}
+
+test "at 320 wide, the film, the verdict and the look back are no wider than the screen" {
+  set_time_limit(120s)
+
+  tab = on_touch_screen(320, 568, "313", ["A friend"])
+  decide_all(tab, "ooooooo")
+  expect tab.is_visible("Skip") and tab.is_visible("Swap sides")
+  expect_no_wider(tab, 320)
+  for press in ["Skip", "Look back"] {
+    tab.click(press)
+    expect_no_wider(tab, 320)
+  }
+}
