@@ -1,6 +1,6 @@
 // The smallest screens that README.md names.
 import test_tabs { BrowserTab, css }
-import ./steps { decide_all, listed, look_back, on_touch_screen, pick_turn }
+import ./steps { decide_all, listed, look_back, on_touch_screen, pick_turn, play_out_carelessly }
 
 with test_tabs
 
@@ -73,5 +73,27 @@ test "at 320 wide, the film, the verdict and the look back are no wider than the
   for press in ["Skip", "Look back"] {
     tab.click(press)
     expect_no_wider(tab, 320)
+  }
+}
+
+test "from 320 wide, nothing that the page can show is wider than the screen" {
+  set_time_limit(120s)
+
+  (width, height) = each((320, 568), (345, 640), (640, 280), (897, 600))
+  tab = on_touch_screen(width, height, "222122", ["Sharp"])
+  tab.set_frame_rate(4)
+  tab.store(:local, "record", `{"wins":1000,"helped":1000,"losses":1000,"tied":["stevedore"]}`)
+  for press in [
+    "How to play", "Keys", "Back to the cord", "New game", "Cancel", "Hint", "Crossing 1",
+  ] {
+    tab.click(if press == "Keys" { css("summary") } else { press })
+    expect_no_wider(tab, width)
+  }
+
+  tab.press("escape")
+  play_out_carelessly(tab)
+  for press in ["Step forward", "Skip", "Look back", "Play from here"] {
+    tab.click(press)
+    expect_no_wider(tab, width)
   }
 }
