@@ -53,7 +53,7 @@ main {
   user-select: none;
 }
 
-.panel { display: grid; grid-area: panel; align-content: start; gap: 1rem }
+.panel { display: grid; grid-area: panel; grid-template-columns: minmax(0, 1fr); align-content: start; gap: 1rem }
 
 .cord { display: block; width: 100%; aspect-ratio: 1; overflow: visible }
 

@@ -8,7 +8,7 @@ h2 { animation: arrive 0.5s cubic-bezier(0.3, 1.6, 0.5, 1) }
 
 @media (prefers-reduced-motion: reduce) { h2 { animation: none } }
 
-.controls { display: grid; gap: 0.6rem }
+.controls { display: grid; grid-template-columns: minmax(0, 1fr); gap: 0.6rem }
 .controls .row { flex-wrap: nowrap; gap: 0.4rem }
 .controls input { flex: 1; min-width: 0; width: auto }
-.controls .row + .row button { flex: 1 }
+.controls .row + .row button { flex: 1; padding-inline: 0.3rem }

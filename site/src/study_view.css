@@ -1,7 +1,7 @@
 /* With no box of its own, its buttons can stay in reach for the whole length of the panel. */
 .summary { display: contents }
 .summary h2 { margin: 0; font-size: 1.4rem; font-weight: 500; outline: none }
-.summary button { flex: 1 }
+.summary button { flex: auto; padding-inline: 0.3rem }
 
 .summary .row {
   position: sticky;
