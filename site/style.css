@@ -49,13 +49,18 @@ main {
   width: min(100%, max(100dvh - 6rem, 22rem));
   aspect-ratio: 1;
   container-type: inline-size;
-  background: radial-gradient(closest-side, #1b4559, #163b4c 70%, transparent);
   user-select: none;
 }
 
 .panel { display: grid; grid-area: panel; grid-template-columns: minmax(0, 1fr); align-content: start; gap: 1rem }
 
-.cord { display: block; width: 100%; aspect-ratio: 1; overflow: visible }
+.cord {
+  display: block;
+  width: 100%;
+  aspect-ratio: 1;
+  overflow: visible;
+  background: radial-gradient(closest-side, #1b4559, #163b4c 70%, transparent);
+}
 
 .practice { position: absolute; top: 0.3rem; left: 0; margin: 0 }
 .practice b { display: block; padding: 0.1rem 0.6rem; border: 1px solid; border-radius: 1rem; color: var(--gold) }
