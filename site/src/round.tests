@@ -55,9 +55,9 @@ fn judged(before: Game, after: Game) -> Chance {
 test "with seven crossings left, Sharp takes every win, even one that needs its lock" {
   set_time_limit(120s)
 
-  chances = chances_given("2122", "Sharp", :circle, "Your opponent", 3)
-    + chances_given("21132", "Sharp", :knot, "Your opponent", 3)
-    + chances_given("21132", "Sharp", :circle, "Your opponent", 3)
+  chances = chances_given("2122", "Sharp", :circle, "Your opponent", 5)
+    + chances_given("21132", "Sharp", :knot, "Your opponent", 5)
+    + chances_given("21132", "Sharp", :circle, "Your opponent", 5)
   late = chances.filter(chance => chance.undecided <= 7)
   expect late.all(chance => chance.is_taken)
   expect late.any(chance => chance.undecided == 7) and late.any(chance => chance.needed_lock)
