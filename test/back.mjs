@@ -33,7 +33,7 @@ async function travel(tab, distance) {
 async function win(tab, adviser = tab) {
   while ((await tab.texts(".peg:enabled")).length > 0) {
     if (adviser != tab) {
-      await setStorage(adviser, await storage(tab))
+      await setStorage(adviser, { game: (await storage(tab)).game })
       await adviser.reload()
     }
 
@@ -160,6 +160,53 @@ await runTests({
     }
   },
 
+  // On a busy machine, Chromium is this late about one time in three.
+  async "a page that's told late that it was left still catches up"(openTab) {
+    const tab = await openTab()
+    const beLate = () => {
+      addEventListener("pagehide", event => event.isTrusted && event.stopImmediatePropagation())
+      addEventListener("pageshow", event => {
+        if (!event.persisted) return
+        dispatchEvent(new Event("pagehide"))
+        setTimeout(() => dispatchEvent(new Event("pageshow")))
+      })
+    }
+
+    await tab.send("Page.enable")
+    await tab.send("Page.addScriptToEvaluateOnNewDocument", { source: `(${beLate})()` })
+    await tab.start("313", "A friend")
+    await play(tab, 1)
+    await reopen(tab, "313")
+    await play(tab, 2)
+    await travel(tab, -2)
+    assert.equal((await listed(tab)).length, 2)
+  },
+
+  async "a page that hears of the later turns only after it's back still catches up"(openTab) {
+    for (const [crossings, count] of [[[2], 2], [[2, 3, 4, 5, 6, 7], 0]]) {
+      const tab = await openTab()
+      await tab.start("313", "A friend")
+      await play(tab, 1)
+      await tab.run(() => addEventListener("pagehide", () => {
+        const { getItem } = Storage.prototype, old = { ...localStorage }
+        Storage.prototype.getItem = function (key) {
+          return this == localStorage ? old[key] ?? null : getItem.call(this, key)
+        }
+        window.hearLate = () => {
+          Storage.prototype.getItem = getItem
+          for (const key in { ...localStorage }) {
+            dispatchEvent(new StorageEvent("storage", { key, storageArea: localStorage }))
+          }
+        }
+      }))
+      await reopen(tab, "313")
+      for (const crossing of crossings) await play(tab, crossing)
+      await travel(tab, -2)
+      await tab.run(() => hearLate())
+      assert.equal((await listed(tab)).length, count)
+    }
+  },
+
   async "a game that's copied to another tab goes on as two"(openTab) {
     const tab = await openTab(), copy = await openTab()
     await tab.start("313", "A friend")
@@ -202,7 +249,14 @@ await runTests({
     await tab.until(() => !!document.querySelector(".peg:enabled"))
     await play(tab)
     await play(tab)
+
+    // However slowly the tab leaves, the page's thinking time runs out just as it comes back.
+    await tab.run(() => {
+      const soon = setTimeout
+      window.setTimeout = (code, ms) => ms > 500 ? addEventListener("pageshow", () => soon(code)) : soon(code, ms)
+    })
     await tab.press(`Crossing ${(await tab.texts(".peg:enabled"))[0]}`, "Over")
+    await sleep(1000)
     await reopen(tab, "313")
     await tab.press("Skip")
     await travel(tab, -2)
