@@ -1,11 +1,10 @@
 // The game on the table, and the turn that's being put together.
-import page
 import router
 import storage
 import ./braid { Way }
 import ./deal
 import ./game { Side, Turn }
-import ./keeping
+import ./keeping { Label }
 import ./opponent { Hint }
 import ./record
 import ./round { Round }
@@ -17,9 +16,9 @@ const thinking_time = 900ms
 // Nothing in a draft is part of the game until a way is chosen.
 pub data Draft { selected: Int? = none, lock: Int? = none, preview: Way? = none }
 
-// Several pages in a tab's history may be showing one game, which they know by its id. Practice
-// keeps the id of the game that it replaces.
-data Current { id: Text, round: Round }
+// Several pages in a tab's history may be showing one game, which they know by its label.
+// Practice keeps the label of the game that it replaces.
+data Current { label: Label, round: Round }
 
 live saved_setup = storage.slot("setup", Setup {})
 
@@ -38,16 +37,14 @@ pub live is_players_turn = @round.is_players_turn()
 pub live can_undo = @round.can_take_back()
 
 fn first_game(setup: Setup) -> Current {
-  (id, saved) = keeping.left_in_tab()
+  (label, saved) = keeping.left_in_tab()
   linked = deal.by_code(router.query("board") else "")
   if linked is some(named) and saved?.resume(named) is some(resumed) {
-    return Current { id, round: resumed }
+    return Current { label, round: resumed }
   }
 
-  with_new_id(Round(linked else deal.pick(setup.size, none, roll()), setup))
+  Current { label: Label(), round: Round(linked else deal.pick(setup.size, none, roll()), setup) }
 }
-
-fn with_new_id(fresh: Round) -> Current { Current { id: page.uuid(), round: fresh } }
 
 fn roll() -> Size { Random.below(1_000_000) }
 
@@ -72,45 +69,66 @@ pub fn practice_before(at: Int) {
   clear_draft()
 }
 
-fn set_round(next: Round) { set_current(Current { ..@current, round: next }) }
+fn set_round(next: Round) {
+  @current.label.version += 1
+  @current.round = next
+  keeping.save(@current.label, @round)
+}
 
-fn set_current(next: Current) {
-  @current = next
-  keeping.save(@current.id, @round)
+// Puts another game on the table, or a later copy of this one.
+fn take_up(label: Label, next: Round) {
+  @current = Current { label, round: next }
+  keeping.save(@current.label, @round)
+  clear_draft()
+}
+
+fn begin(fresh: Round) {
+  keeping.leave(@current.label, @round)
+  take_up(Label(), fresh)
+  @saved_setup.set(fresh.setup)
 }
 
 // A game is saved before its first turn, since another tab may change the saved setup. Back and
 // Forward can show this page again without loading it, after another has played on in its game.
 task follow_history {
-  keeping.save(@current.id, @round)
   loop {
+    keeping.save(@current.label, @round)
     await Window.wait_for(["pagehide"])
     @is_left = true
-    keeping.leave(@current.id, @round)
+    keeping.leave(@current.label, @round)
     await Window.wait_for(["pageshow"])
     @is_left = false
-    latest = caught_up()
-    if latest != @current { clear_draft() }
-    set_current(latest)
+    if keeping.has_lost_track(@current.label) { start_afresh() }
+    catch_up()
+    if @game.is_over() { start_afresh() }
   }
 }
 
-// This page's game as it last stood in the tab, or else a fresh one on its board.
-fn caught_up() -> Current {
-  if keeping.is_only_copy and not @game.is_over() { return @current }
-  if keeping.latest(@current.id)?.resume(@board) is some(resumed) {
-    return Current { ..@current, round: resumed }
+// On a busy machine, pagehide can come after the next page has loaded, and that would take itself
+// for a copy of the tab. This comes before the tab moves, though not in every browser.
+task leave_early {
+  loop {
+    await Window.wait_for(["beforeunload"])
+    keeping.leave(@current.label, @round)
   }
+}
 
+live late_notes = storage.watch(keeping.note_prefix, on.outside_change: catch_up())
+
+fn catch_up() {
+  if @is_left { return }
+  note = keeping.newer_than(@current.label) else return
+  keeping.leave(@current.label, @round)
+  if note.saved?.resume(@board) is some(resumed) {
+    take_up(note.label, resumed)
+  } else {
+    start_afresh()
+  }
+}
+
+fn start_afresh() {
   @saved_setup.read_again()
-  with_new_id(@round.again(@saved_setup.value))
-}
-
-fn begin(fresh: Round) {
-  keeping.leave(@current.id, @round)
-  set_current(with_new_id(fresh))
-  clear_draft()
-  @saved_setup.set(fresh.setup)
+  take_up(Label(), @round.again(@saved_setup.value))
 }
 
 // The address names the board, so that it can be sent to someone.
