@@ -72,6 +72,17 @@ await runTests({
 
   "so it does after Play again": openTab => finishAndGoBack(openTab, "Play again"),
 
+  async "so it does from Look back, even if nothing has happened since"(openTab) {
+    const tab = await openTab()
+    await tab.start("313", "A friend")
+    for (const way of ["Over", "Over", "Under", "Over", "Under", "Over", "Over"]) await play(tab, null, way)
+    await tab.press("Skip", "Look back")
+    await tab.leave()
+    await travel(tab, -1)
+    assert.deepEqual([await tab.run(() => location.search), await listed(tab)], ["?board=313", []])
+    assert.deepEqual(await tab.texts(".tied p"), ["3₁ trefoil"])
+  },
+
   async "a hint isn't washed off"(openTab) {
     const tab = await reopenedAgainstSharp(openTab), adviser = await openTab()
     await adviser.open("313")

@@ -1,5 +1,5 @@
 import test_tabs { css, role }
-import ./steps { decide, decide_all, dial, friends, lock, open_count }
+import ./steps { decide, decide_all, dial, friends, listed, lock, open_count }
 
 with test_tabs
 
@@ -47,6 +47,19 @@ test "a lock can be moved or taken off until the turn is made" {
   tab.click("Over")
   expect dial(tab)[1] == "Knot put crossing 3 over."
   expect tab.texts(css(".players small")) == ["Lock unused", "Lock unused"]
+}
+
+test "a picked crossing's bead is marked, and letting go of it keeps the drafted lock" {
+  tab = friends("313")
+  lock(tab, 2)
+  tab.click("Crossing 1")
+  expect tab.texts(css(".bead.selected")) == ["1"]
+  tab.press("escape")
+  expect tab.texts(css(".bead.selected")) == []
+  expect dial(tab)[1] == "Crossing 2 will be locked. Now pick another to decide."
+  decide(tab, 5, "Under")
+  expect listed(tab) == ["1. Knot put crossing 5 under, and locked crossing 2."]
+  expect tab.name_of(css(".peg.latest")) == "Crossing 5, under"
 }
 
 test "there's no lock to offer with two crossings left" {

@@ -91,6 +91,17 @@ test "a damaged record doesn't stop the page" {
   expect tied(tab) == ["7₄ endless"]
 }
 
+test "a record that can't be read starts again from nothing, and its text is kept" {
+  unreadable = `{"wins":3,"tied":["trefoil",7]}`
+  tab = friends("313")
+  tab.store(:local, "record", unreadable)
+  tab.reload()
+  expect tab.count(css(".tally")) == 0 and tied(tab) == []
+  decide_all(tab, "ooooooo")
+  tab.click("Skip")
+  expect tied(tab) == ["7₄ endless"] and tab.stored(:local, "record.unread") == unreadable
+}
+
 fn heading(tab: BrowserTab) -> List<Text> { tab.texts(css(".cabinet header p")) }
 
 test "a knot's name that the page doesn't know is passed over" {

@@ -1,5 +1,5 @@
 import test_tabs { BrowserTab, css, open_tab, role }
-import ./steps { decide_all, dial, friends, look_back, open_count }
+import ./steps { decide, decide_all, dial, friends, listed, look_back, open_count }
 
 with test_tabs
 
@@ -40,6 +40,15 @@ test "keys do nothing without a crossing, on one's own lock, or on the page's tu
   expect open_count(tab) == 7
   press_all(tab, "right o right o h")
   expect open_count(tab) == 6 and dial(tab)[0] == "The page’s turn"
+}
+
+test "H asks for a hint, and Z takes a turn back" {
+  tab = friends("313")
+  tab.press("h")
+  expect tab.texts(css(".aids p")) == ["To win, put crossing 4 over."]
+  decide(tab, 4, "Over")
+  tab.press("z")
+  expect listed(tab) == [] and dial(tab)[0] == "Knot’s turn" and tab.texts(css(".aids p")) == [""]
 }
 
 test "keys pressed in the rules don't reach the board" {

@@ -8,7 +8,7 @@ import ./deal { BoardSize }
 import ./round { Round }
 import ./saved_game { SavedGame }
 import ./setup { Setup }
-import ./steps { decide, dial, enter, look_back, on_touch_screen, pick_turn }
+import ./steps { decide, decide_all, dial, enter, look_back, on_touch_screen, pick_turn }
 
 with test_tabs
 
@@ -84,7 +84,7 @@ test "the arrows are clear of every board's cord, and of wherever a mark or its 
 
   (width, height) = each(screens)
   tab = on_touch_screen(width, height, "313", ["A friend"])
-  steps.decide_all(tab, "oououoo")
+  decide_all(tab, "oououoo")
   look_back(tab)
   (mark, word) = (tab.bounding_box(css(".mark.better")), tab.bounding_box(css(".mark.better b")))
   drawing = tab.bounding_box(css(".cord"))
@@ -134,4 +134,27 @@ test "at every turn, nothing covers a word or a number, and the arrows stay put"
 
     tab.press("right")
   }
+}
+
+// Which side of its mark a word is on. The mark is given by its name.
+fn side_of_word(tab: BrowserTab, name: Str) -> Text {
+  mark = tab.bounding_box(css(".mark[aria-label='{name}']"))
+  word = tab.bounding_box(css(".mark[aria-label='{name}'] b"))
+  (x, y) = (word.x + word.width / 2.0, word.y + word.height / 2.0)
+  if not (mark.x < x < mark.x + mark.width) { return "beside" }
+  if y < mark.y { "above" } else if y > mark.y + mark.height { "below" } else { "on it" }
+}
+
+test "on the smallest screen, a word leaves its usual side only if something is in the way" {
+  set_time_limit(120s)
+
+  tab = on_touch_screen(320, 568, "222122", ["A friend", "A plain circle"])
+  decide_all(tab, "oouuoouoouu")
+  look_back(tab)
+  pick_turn(tab, 6)
+  expect side_of_word(tab, "Crossing 6, played: over") == "below"
+  pick_turn(tab, 8)
+  expect side_of_word(tab, "Crossing 8, played: over") == "above"
+  expect side_of_word(tab, "Crossing 11, better: over") == "below"
+  expect side_of_word(tab, "Crossing 10, better: lock") == "above"
 }

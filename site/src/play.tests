@@ -1,6 +1,6 @@
 // Keeping a game through a reload.
 import test_tabs { BrowserTab, css, open_tab, role, wait }
-import ./steps { decide_all, dial, friends, lock, open_board, open_count, play_out_carelessly }
+import ./steps { dial, friends, listed, lock, open_board, open_count, play_out_carelessly }
 
 with test_tabs
 
@@ -31,6 +31,19 @@ test "a reload keeps the crossings, the turn, the locks and what can be taken ba
   tab.reload()
   tab.click("Take back")
   expect open_count(tab) == 7 and tab.is_disabled("Take back")
+}
+
+test "a save with practice, help and a switch is resumed, and written back unchanged" {
+  saved = `{"board":"313","setup":{"side":"knot","rival":"sharp","size":"small","starter":"you"},"turns":[{"at":0,"way":"over"},{"at":1,"way":"over"},{"at":2,"way":"over","lock":6},{"at":3,"way":"under"}],"rivals":["gentle","gentle","sharp","sharp"],"is_helped":true,"practice_from":2}`
+  tab = open_tab("/?board=313")
+  tab.store(:session, "game", saved)
+  tab.reload()
+  expect tab.is_visible("Practice") and tab.attribute("Sharp", "aria-pressed") == "true"
+  expect listed(tab).size == 4
+  expect listed(tab)[2] == "3. You put crossing 3 over, and locked crossing 7."
+  expect tab.stored(:session, "game") == saved
+  tab.click("Take back")
+  expect listed(tab).size == 2 and tab.is_disabled("Take back")
 }
 
 test "the page takes a turn that a reload interrupted, once" {

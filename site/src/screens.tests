@@ -1,6 +1,8 @@
 // The smallest screens that README.md names.
-import test_tabs { BrowserTab, css }
-import ./steps { decide_all, listed, look_back, on_touch_screen, pick_turn, play_out_carelessly }
+import test_tabs { BoundingBox, BrowserTab, css }
+import ./steps {
+  decide_all, friends, listed, look_back, on_touch_screen, pick_turn, play_out_carelessly,
+}
 
 with test_tabs
 
@@ -96,4 +98,36 @@ test "from 320 wide, nothing that the page can show is wider than the screen" {
     tab.click(press)
     expect_no_wider(tab, width)
   }
+}
+
+type Placing = inside | beside | below | elsewhere
+
+fn placing(box: BoundingBox, drawing: BoundingBox) -> Placing {
+  if box.x > drawing.x + drawing.width - 1.0 { return :beside }
+  if box.y > drawing.y + drawing.height - 1.0 { return :below }
+  if box.overlaps(drawing) { :inside } else { :elsewhere }
+}
+
+test "the screen settles the cord's width, and where Look back's arrows and list go" {
+  set_time_limit(120s)
+
+  (width, height, cord_width, arrows, list) = each(
+    (1280, 800, 704.0, Placing.inside, Placing.beside),
+    (900, 448, 352.0, Placing.below, Placing.beside),
+    (900, 447, 447.0, Placing.beside, Placing.below),
+    (768, 1024, 749.0, Placing.inside, Placing.below),
+    (360, 640, 341.0, Placing.below, Placing.below),
+  )
+
+  tab = friends("313")
+  tab.resize(width, height)
+  decide_all(tab, "oououoo")
+  look_back(tab)
+  drawing = tab.bounding_box(css(".cord"))
+  expect drawing.width.round() == cord_width
+  for arrow in ["Previous turn", "Next turn"] {
+    expect placing(tab.bounding_box(arrow), drawing) == arrows
+  }
+
+  expect placing(tab.bounding_box(css(".turns")), drawing) == list
 }
