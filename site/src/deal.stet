@@ -41,6 +41,9 @@ pub fn pick(size: BoardSize, previous: Braid?, roll: Size) -> Braid {
   fresh[roll % fresh.size]
 }
 
+// A random number, for picking a board or settling the page's choice of turn.
+pub fn roll() -> Size { Random.below(1_000_000) }
+
 // A board is named by the lengths of its twists, as in "313".
 pub fn code(board: Braid) -> Text {
   board.twists().map(twist => "{twist.to - twist.from}").join("")

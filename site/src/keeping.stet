@@ -1,99 +1,145 @@
-// Keeping a game for the other pages in its tab's history.
+// Keeps the round that's on the table, through reloads, Back and Forward. Only this file can
+// replace it, so every change is saved.
 //
 // The tab's own storage has the game that was shown last. That's not enough for Back, since
 // Chromium can go on showing an old copy of that storage to a page that it kept in memory, and to
-// any that's loaded after it. So pages also leave notes in the storage that tabs share. Those may
-// be written or heard late, so each page writes only its own, and the highest version wins.
-import json { Json }
-import page
+// any that's loaded after it. So a page also writes a note each time that it saves a game, and when
+// it stops showing one.
+import json
+import router
 import storage
+import ./deal
+import ./notes { Stamp }
 import ./round { Round }
 import ./saved_game { SavedGame }
+import ./setup { Rival, Setup }
 
 const game_key = "game"
-const label_key = "game_label"
-pub const note_prefix = "game/"
+const stamp_key = "game_label"
 
-// Nothing says when a tab has closed. No browser keeps a page in memory for nearly this long.
-const note_lifetime = 24h
+data Current { stamp: Stamp, round: Round }
 
-// Which game a page has, and how many changes it has been through.
-pub data Label { id: Text, version: Int = 0 }
-Label is Json { is_saved = true }
+live saved_setup = storage.slot("setup", Setup {})
+live tab_save = storage.slot<SavedGame?>(game_key, none, area: :session)
 
-pub fn Label.new() -> Label { Label { id: page.uuid() } }
+var current = first_game(@saved_setup.value)
+pub live round = @current.round
 
-// How a game last stood on one page. A finished one has no save.
-pub data Note { label: Label, saved: SavedGame?, is_shown: Bool, written: Moment }
-Note is Json { is_saved = true }
-
-live kept = storage.slot<SavedGame?>(game_key, none, area: :session)
-
-var this_page = page.uuid()
+// Whether there was room for this page's latest note.
 var is_noted = false
 
-fn stored<T: Json + Owned>(area: page.StorageArea, key: Str) -> T? {
-  json.try_decode<T>(try Storage.get(area, key))
+// A page that has been left can still run for a moment, and mustn't play on.
+pub var is_left = false
+
+// The tab's game if the address names its board, and otherwise a new one.
+fn first_game(setup: Setup) -> Current {
+  (stamp, saved) = found_in_tab()
+  linked = deal.by_code(router.query("board") else "")
+  if linked is some(named) and saved?.resume(named) is some(resumed) {
+    return Current { stamp, round: resumed }
+  }
+
+  Current {
+    stamp: Stamp(),
+    round: Round(linked else deal.pick(setup.size, none, deal.roll()), setup),
+  }
 }
 
-fn keys_under(prefix: Str) -> List<Text> {
-  Storage.keys(:local).filter(key => key.starts_with(prefix))
+// The game that the tab showed last. If another page is still showing it, the browser has copied
+// the tab, and the copy goes on as a game of its own.
+fn found_in_tab() -> (Stamp, SavedGame?) {
+  saved = @tab_save.value
+  stamp = stamp_in_tab() else return (Stamp(), saved)
+  found = notes.on_game(stamp)
+  if found.is_empty() or found.any(note => note.is_shown) { return (Stamp(), saved) }
+  if notes.newer_than(stamp) is some(note) { (note.stamp, note.saved) } else { (stamp, saved) }
 }
 
-fn prefix_of(label: Label) -> Text { "{note_prefix}{label.id}/" }
+fn stamp_in_tab() -> Stamp? { json.try_decode<Stamp>(try Storage.get(:session, stamp_key)) }
 
-fn notes_on(label: Label) -> List<Note> {
-  keys_under(prefix_of(label)).filter_map(key => stored<Note>(:local, key))
+// The same game has changed, by a turn, a hint, a switch, Take back or the start of practice.
+pub fn update_game(next: Round) {
+  @current.stamp.version += 1
+  @current.round = next
+  save()
 }
 
-// The latest note on this game, if another page has taken it further.
-pub fn newer_than(label: Label) -> Note? {
-  notes_on(label)
-    .filter(note => note.label.version > label.version)
-    .max_by(note => note.label.version)
+// Another game takes this one's place, and its setup is remembered for later ones.
+pub fn replace_game(fresh: Round) {
+  note_leaving()
+  @current = Current { stamp: Stamp(), round: fresh }
+  save()
+  @saved_setup.set(fresh.setup)
 }
 
-// Whether another page may have played on in this page's game, with no note to say how. None can
-// have if this page saved it nowhere.
-pub fn has_lost_track(label: Label) -> Bool {
-  notes_on(label).is_empty() and (@is_noted or not @kept.has_failed)
-}
-
-// The game that a page takes up as it loads. If another page is still showing it, the browser has
-// copied the tab, and the copy goes on as a game of its own.
-pub fn left_in_tab() -> (Label, SavedGame?) {
-  label = stored<Label>(:session, label_key) else return (Label(), @kept.value)
-  notes = notes_on(label)
-  if notes.is_empty() or notes.any(note => note.is_shown) { return (Label(), @kept.value) }
-  if newer_than(label) is some(note) { (note.label, note.saved) } else { (label, @kept.value) }
-}
+pub fn remember_rival(rival: Rival) { @saved_setup.change(setup => setup.rival = rival) }
 
 // The last save is removed first, so that it can't bring back an older position if this one fails.
 // Chromium would also skip a write that matched its old copy of the storage.
-pub fn save(label: Label, round: Round) {
-  write_note(label, round, is_shown: true)
-  for key in [label_key, game_key] { _ = Storage.set(:session, key, none) }
-  _ = Storage.set(:session, label_key, json.encode(label))
-  if not round.game.is_over() { @kept.set(SavedGame(round)) }
+fn save() {
+  @is_noted = notes.write(@current.stamp, @round, is_shown: true)
+  for key in [stamp_key, game_key] { _ = Storage.set(:session, key, none) }
+  _ = Storage.set(:session, stamp_key, json.encode(@current.stamp))
+  if not @round.game.is_over() { @tab_save.set(SavedGame(@round)) }
 }
 
-// Call this when the page stops showing a game.
-pub fn leave(label: Label, round: Round) { write_note(label, round, is_shown: false) }
-
-// If there's no room, the older notes go too, so that none is taken for the latest.
-fn write_note(label: Label, round: Round, is_shown: Bool) {
-  saved = if round.game.is_over() { none } else { SavedGame(round) }
-  note = Note { label, saved, is_shown, written: Clock.now() }
-  @is_noted = Storage.set(:local, prefix_of(label) + @this_page, json.encode(note))
-  if not @is_noted {
-    for key in keys_under(prefix_of(label)) { _ = Storage.set(:local, key, none) }
-  }
+fn note_leaving() {
+  @is_noted = notes.write(@current.stamp, @round, is_shown: false)
 }
 
-task remove_old_notes {
-  for key in keys_under(note_prefix) {
-    if stored<Note>(:local, key) is some(note) and Clock.now() - note.written > note_lifetime {
-      _ = Storage.set(:local, key, none)
+// Back and Forward can show this page again without loading it, after another has played on in its
+// game. on.replace is called when that brings a later copy of the round, or a fresh one.
+pub helper follow_history(on.replace) {
+  live late_notes = storage.watch(notes.key_prefix, on.outside_change: catch_up())
+
+  // A game is saved before its first turn, since another tab may change the saved setup.
+  task leave_and_return {
+    loop {
+      save()
+      await Window.wait_for(["pagehide"])
+      @is_left = true
+      note_leaving()
+      await Window.wait_for(["pageshow"])
+      @is_left = false
+      if has_lost_track() { start_afresh() }
+      catch_up()
+      if @round.game.is_over() { start_afresh() }
     }
   }
+
+  // On a busy machine, pagehide can come after the next page has loaded, and that would take itself
+  // for a copy of the tab. This comes before the tab moves, though not in every browser.
+  task leave_early {
+    loop {
+      await Window.wait_for(["beforeunload"])
+      note_leaving()
+    }
+  }
+
+  fn catch_up() {
+    if @is_left { return }
+    note = notes.newer_than(@current.stamp) else return
+    note_leaving()
+    resumed = note.saved?.resume(@round.board) else return start_afresh()
+    show_instead(note.stamp, resumed)
+  }
+
+  fn start_afresh() {
+    @saved_setup.read_again()
+    show_instead(Stamp(), @round.again(@saved_setup.value))
+  }
+
+  fn show_instead(stamp: Stamp, other: Round) {
+    @current = Current { stamp, round: other }
+    save()
+    on.replace()
+  }
+}
+
+// A game's notes go when they're a day old, or when a page has no room for one. There's then no
+// telling whether another page has played on, unless there was nowhere for it to find the game.
+fn has_lost_track() -> Bool {
+  are_notes_gone = notes.on_game(@current.stamp).is_empty()
+  was_saved_nowhere = not @is_noted and @tab_save.has_failed
+  are_notes_gone and not was_saved_nowhere
 }

@@ -1,10 +1,10 @@
-// The game on the table, and the turn that's being put together.
+// The game on the table, and the turn that's being put together. Saving the game, and Back
+// and Forward, are left to keeping.stet.
 import router
-import storage
 import ./braid { Way }
 import ./deal
 import ./game { Side, Turn }
-import ./keeping { Label }
+import ./keeping
 import ./opponent { Hint }
 import ./record
 import ./round { Round }
@@ -16,119 +16,44 @@ const thinking_time = 900ms
 // Nothing in a draft is part of the game until a way is chosen.
 pub data Draft { selected: Int? = none, lock: Int? = none, preview: Way? = none }
 
-// Several pages in a tab's history may be showing one game, which they know by its label.
-// Practice keeps the label of the game that it replaces.
-data Current { label: Label, round: Round }
-
-live saved_setup = storage.slot("setup", Setup {})
-
-var current = first_game(@saved_setup.value)
 pub var draft = Draft {}
 pub var hint: Hint? = none
 
-// A page that has been left can still run for a moment, and mustn't play on.
-var is_left = false
+live back_and_forward = keeping.follow_history(on.replace: clear_draft_and_hint())
 
-pub live round = @current.round
+pub live round = keeping.round
 pub live game = @round.game
 pub live board = @round.board
 pub live is_pages_turn = @round.is_pages_turn()
 pub live is_players_turn = @round.is_players_turn()
 pub live can_undo = @round.can_take_back()
 
-fn first_game(setup: Setup) -> Current {
-  (label, saved) = keeping.left_in_tab()
-  linked = deal.by_code(router.query("board") else "")
-  if linked is some(named) and saved?.resume(named) is some(resumed) {
-    return Current { label, round: resumed }
-  }
-
-  Current { label: Label(), round: Round(linked else deal.pick(setup.size, none, roll()), setup) }
+pub fn deal_again(setup: Setup) {
+  start_game(Round(deal.pick(setup.size, @board, deal.roll()), setup))
 }
 
-fn roll() -> Size { Random.below(1_000_000) }
-
-pub fn deal_again(setup: Setup) { begin(Round(deal.pick(setup.size, @board, roll()), setup)) }
-
-pub fn replay() { begin(@round.again(@round.setup)) }
+pub fn replay() { start_game(@round.again(@round.setup)) }
 
 pub fn swap_sides() {
-  begin(@round.again(Setup { ..@round.setup, side: @round.setup.side.other() }))
+  start_game(@round.again(Setup { ..@round.setup, side: @round.setup.side.other() }))
+}
+
+fn start_game(fresh: Round) {
+  keeping.replace_game(fresh)
+  clear_draft_and_hint()
 }
 
 // The draft and any hint stay, since the position does.
 pub fn switch_to(rival: Rival) {
   if not @round.can_switch() or rival == @round.setup.rival { return }
-  set_round(@round.switched_to(rival))
-  @saved_setup.change(setup => setup.rival = rival)
+  keeping.update_game(@round.switched_to(rival))
+  keeping.remember_rival(rival)
 }
 
 // Starts practice just before one of this game's turns.
 pub fn practice_before(at: Int) {
-  set_round(@round.practice_before(at))
-  clear_draft()
-}
-
-fn set_round(next: Round) {
-  @current.label.version += 1
-  @current.round = next
-  keeping.save(@current.label, @round)
-}
-
-// Puts another game on the table, or a later copy of this one.
-fn take_up(label: Label, next: Round) {
-  @current = Current { label, round: next }
-  keeping.save(@current.label, @round)
-  clear_draft()
-}
-
-fn begin(fresh: Round) {
-  keeping.leave(@current.label, @round)
-  take_up(Label(), fresh)
-  @saved_setup.set(fresh.setup)
-}
-
-// A game is saved before its first turn, since another tab may change the saved setup. Back and
-// Forward can show this page again without loading it, after another has played on in its game.
-task follow_history {
-  loop {
-    keeping.save(@current.label, @round)
-    await Window.wait_for(["pagehide"])
-    @is_left = true
-    keeping.leave(@current.label, @round)
-    await Window.wait_for(["pageshow"])
-    @is_left = false
-    if keeping.has_lost_track(@current.label) { start_afresh() }
-    catch_up()
-    if @game.is_over() { start_afresh() }
-  }
-}
-
-// On a busy machine, pagehide can come after the next page has loaded, and that would take itself
-// for a copy of the tab. This comes before the tab moves, though not in every browser.
-task leave_early {
-  loop {
-    await Window.wait_for(["beforeunload"])
-    keeping.leave(@current.label, @round)
-  }
-}
-
-live late_notes = storage.watch(keeping.note_prefix, on.outside_change: catch_up())
-
-fn catch_up() {
-  if @is_left { return }
-  note = keeping.newer_than(@current.label) else return
-  keeping.leave(@current.label, @round)
-  if note.saved?.resume(@board) is some(resumed) {
-    take_up(note.label, resumed)
-  } else {
-    start_afresh()
-  }
-}
-
-fn start_afresh() {
-  @saved_setup.read_again()
-  take_up(Label(), @round.again(@saved_setup.value))
+  keeping.update_game(@round.practice_before(at))
+  clear_draft_and_hint()
 }
 
 // The address names the board, so that it can be sent to someone.
@@ -140,11 +65,11 @@ task name_board_in_address {
 
 // A switch doesn't start the wait again. The strength is read once the wait is over.
 task answer {
-  run while @is_pages_turn and not @is_left
+  run while @is_pages_turn and not keeping.is_left
   restart on @game
 
   await sleep(thinking_time)
-  move_on(@round.answered(roll()))
+  finish_turn(@round.answered(deal.roll()))
 }
 
 // Selecting the crossing that's already selected lets go of it.
@@ -179,31 +104,31 @@ pub fn decide(way: Way) {
   turn = Turn { at, way, lock: @draft.lock }
   before = @round
   if before.is_pages_turn() or not before.game.allows(turn) { return }
-  move_on(before.after(turn))
+  finish_turn(before.after(turn))
 }
 
-fn move_on(next: Round) {
-  set_round(next)
-  clear_draft()
+fn finish_turn(next: Round) {
+  keeping.update_game(next)
+  clear_draft_and_hint()
   if next.game.is_over() and not next.is_practice() { record.add_game(next) }
 }
 
-fn clear_draft() {
+fn clear_draft_and_hint() {
   @draft = Draft {}
   @hint = none
 }
 
 pub fn undo_turn() {
   if not @can_undo { return }
-  set_round(@round.taken_back())
-  clear_draft()
+  keeping.update_game(@round.taken_back())
+  clear_draft_and_hint()
 }
 
 // A hint is for a whole turn, so a lock that's only drafted is taken off.
 pub fn ask_for_hint() {
   if not @is_players_turn { return }
   @draft.lock = none
-  set_round(@round.hinted())
+  keeping.update_game(@round.hinted())
   @hint = opponent.hint(@game)
 }
 
