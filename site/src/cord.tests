@@ -2,13 +2,8 @@ import ./braid { Way, from_counts }
 import ./deal { BoardSize }
 import ./fraction
 import ./jones { Polynomial, polynomial }
+import ./samples { decided }
 import ./survey
-
-fn decided(size: BoardSize, roll: Size, ways: [Way]) -> Braid {
-  var braid = deal.pick(size, none, roll)
-  for at in 0..braid.crossings.size { braid.crossings[at].way = ways[at] }
-  braid
-}
 
 test "the trefoil's cord has three crossings, and a determinant of 3" {
   crossings = survey.crossings_in(at_rest(ring_for(7), from_counts([3])))

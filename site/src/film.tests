@@ -3,13 +3,8 @@ import ./deal { BoardSize }
 import ./fraction
 import ./jones
 import ./rope
+import ./samples { decided }
 import ./survey
-
-fn decided(size: BoardSize, roll: Size, ways: [Way]) -> Braid {
-  var braid = deal.pick(size, none, roll)
-  for at in 0..braid.crossings.size { braid.crossings[at].way = ways[at] }
-  braid
-}
 
 // How far the first line of points strays from the second.
 fn strays(from: [Point], to: [Point]) -> F64 {

@@ -1,5 +1,6 @@
 import random
 import ./deal
+import ./samples { board_named }
 
 fn Box.overlaps(self, other: Box) -> Bool {
   2.0 * (@x - other.x).abs() < @width + other.width
@@ -7,7 +8,7 @@ fn Box.overlaps(self, other: Box) -> Bool {
 }
 
 test "words that have room stay above and below" {
-  board = deal.by_code("313") else panic("it's dealt")
+  board = board_named("313")
   words = [Wanted { at: 1, usual: :above }, Wanted { at: 1, usual: :below }]
   expect arrange(cord.ring_for(7), board, words) == [Position.above, :below]
 }

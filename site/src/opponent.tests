@@ -1,9 +1,6 @@
 import sim
 import ./braid { from_counts }
-
-fn start(counts: [Int], first: Side) -> Game {
-  Game.start(from_counts(counts).shadow(), first) else panic("it's one loop")
-}
+import ./samples { start, write_turn }
 
 // Tries every reply to every turn of the page's, which is about to move.
 fn beats_every_defense(game: Game, skill: Skill, seed: Int) -> Bool {
@@ -91,8 +88,7 @@ fn self_play(counts: [Int], first: Side, skill: Skill, seed: Int) -> Text {
   var game = start(counts, first), turns = List<Text>()
   while not game.is_over() {
     turn = choose(game, skill, seed + turns.size)
-    lock = turn.lock.map(at => "{at + 1}") else ""
-    turns.push("{turn.at + 1}{turn.way.name.first_bytes(1)}{lock}")
+    turns.push(write_turn(turn))
     game = game.after(turn)
   }
 

@@ -6,6 +6,7 @@ import ./braid { Braid }
 import ./cord { Point }
 import ./deal { BoardSize }
 import ./round { Round }
+import ./samples { random_turn }
 import ./saved_game { SavedGame }
 import ./setup { Setup }
 import ./steps { decide, decide_all, dial, enter, look_back, on_touch_screen, pick_turn }
@@ -34,9 +35,7 @@ test "on a phone, the arrows hide neither word on a crossing that has both marks
 fn look_back_at_random(width: Int, height: Int, board: Braid, seed: Int) -> BrowserTab {
   var rng = random.new(seed), round = Round(board, Setup { rival: :friend })
   while round.game.braid.open_count() > 1 {
-    keeps_lock = rng.chance(0.6)
-    turns = round.game.turns().filter(turn => not keeps_lock or turn.lock is none)
-    round = round.after(turns[rng.below(turns.size)])
+    round = round.after(random_turn(round.game, edit rng, keep_lock_chance: 0.6))
   }
 
   tab = on_touch_screen(width, height, deal.code(board), [])

@@ -1,34 +1,19 @@
 import random
-import ./braid { Way }
 import ./deal
 import ./model
+import ./samples { board_named, random_turn, read_turn, write_turn }
 import ./setup { Setup }
-
-// Turns are written as "3u", or as "3u5" to lock crossing 5 too.
-fn read_turn(word: Str) -> Turn {
-  way = if word.has('o') { Way.over } else { Way.under }
-  (at, lock) = word.cut(way.name.bytes[0])
-  Turn {
-    at: (at.to_int() else panic("no crossing")) - 1,
-    way,
-    lock: lock?.to_int().map(n => n - 1),
-  }
-}
-
-fn written(turn: Turn) -> Text {
-  "{turn.at + 1}{turn.way.name.first_bytes(1)}{turn.lock.map(at => "{at + 1}") else ""}"
-}
 
 // The loser, the turn at which they lost, and each slip with its better turn.
 fn findings(code: Str, first: Side, turns: Str) -> (Side, Int?, Text) {
-  board = deal.by_code(code) else panic("no such board")
+  board = board_named(code)
   var round = Round(board, Setup { side: first, rival: :friend })
   for word in turns.words() { round = round.after(read_turn(word)) }
 
   review = Review(round)
   var slips = List<Text>()
   for at, judged in review.turns {
-    if judged.better is some(better) { slips.push("{at + 1}: {written(better)}") }
+    if judged.better is some(better) { slips.push("{at + 1}: {write_turn(better)}") }
   }
 
   (review.loser, review.lost_at.map(at => at + 1), slips.join(", "))
@@ -59,11 +44,8 @@ test "the model finds the same slips and the same better turns" (
   var rng = random.new(seed), round = Round(board, Setup { side: first, rival: :friend })
   var expected = List<Judged>()
   while not round.game.is_over() {
-    // Most turns in the list use the lock, so it's often kept on purpose.
-    keeps_lock = rng.chance(0.7)
     before = round.game
-    turns = before.turns().filter(turn => not keeps_lock or turn.lock is none)
-    turn = turns[rng.below(turns.size)]
+    turn = random_turn(before, edit rng)
     round = round.after(turn)
     is_slip = model.mover_wins(before) and model.mover_wins(round.game)
     expected.push(Judged {

@@ -4,6 +4,7 @@ import test_tabs { wait }
 import ./deal
 import ./game { Side }
 import ./model
+import ./samples { board_named, random_turn }
 import ./steps { dial, enter, open_board, reported_turn }
 
 with test_tabs
@@ -14,15 +15,13 @@ data Chance { undecided: Int, is_taken: Bool, needed_lock: Bool }
 // Plays a few games at random against the page, and lists the chances that it had.
 fn chances_given(code: Str, rival: Str, side: Side, starter: Str, games: Int) -> List<Chance> {
   tab = open_board(code, [rival, if side == :knot { "A knot" } else { "A plain circle" }, starter])
-  board = deal.by_code(code) else panic("no such board")
+  board = board_named(code)
   var rng = random.new(1), chances = List<Chance>()
   for _ in 0..games {
     var game = model.opening(board, if starter == "You" { side } else { side.other() })
     while not game.is_over() {
       if game.mover == side {
-        keeps_lock = rng.chance(0.7)
-        turns = game.turns().filter(turn => not keeps_lock or turn.lock is none)
-        turn = turns[rng.below(turns.size)]
+        turn = random_turn(game, edit rng)
         enter(tab, turn)
         game = game.after(turn)
       } else {

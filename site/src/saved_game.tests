@@ -2,13 +2,12 @@ import random
 import sim
 import ./braid { Way }
 import ./model
-
-fn board(code: Str) -> Braid { deal.by_code(code) else panic("no such board") }
+import ./samples { board_named, random_turn }
 
 fn over(at: Int, lock: Int? = none) -> Turn { Turn { at, way: :over, lock } }
 
 fn between_friends(turns: [Turn]) -> SavedGame {
-  SavedGame { ..SavedGame(Round(board("313"), Setup { rival: :friend })), turns }
+  SavedGame { ..SavedGame(Round(board_named("313"), Setup { rival: :friend })), turns }
 }
 
 test "a game comes back as it stood after any turn but its last" (setup: Setup, seed: u16) {
@@ -20,13 +19,10 @@ test "a game comes back as it stood after any turn but its last" (setup: Setup, 
 
     expect json.decode<SavedGame>(json.encode(SavedGame(round))).resume(round.board) == round
 
-    // Most turns in the list use the lock, so it's often kept on purpose.
-    keeps_lock = rng.chance(0.6)
-    turns = round.game.turns().filter(turn => not keeps_lock or turn.lock is none)
     if round.is_pages_turn() {
       round = round.answered(seed)
     } else {
-      round = round.after(turns[rng.below(turns.size)])
+      round = round.after(random_turn(round.game, edit rng, keep_lock_chance: 0.6))
     }
   }
 
@@ -35,7 +31,7 @@ test "a game comes back as it stood after any turn but its last" (setup: Setup, 
 
 test "practice comes back as practice, from wherever it began" {
   round = Round.replayed(
-    board("313"),
+    board_named("313"),
     Setup { rival: :friend },
     [over(0), over(1, lock: 4), over(2)],
     [:friend, :friend, :friend],
@@ -48,12 +44,12 @@ test "practice comes back as practice, from wherever it began" {
 test "practice can't have begun at a turn that the game hasn't reached" {
   count = each(Int.min_value(), -1, 0, 1, 2, Int.max_value())
   saved = SavedGame { ..between_friends([over(0)]), practice_from: count }
-  expect (saved.resume(board("313")) is not none) == (count is 0 | 1)
+  expect (saved.resume(board_named("313")) is not none) == (count is 0 | 1)
 }
 
 test "a game only comes back on its own board" {
-  expect between_friends([over(0)]).resume(board("313")) is not none
-  expect between_friends([over(0)]).resume(board("2122")) is none
+  expect between_friends([over(0)]).resume(board_named("313")) is not none
+  expect between_friends([over(0)]).resume(board_named("2122")) is none
 }
 
 test "turns that break a rule are refused" {
@@ -71,14 +67,16 @@ test "turns that break a rule are refused" {
     [over(0), over(1), over(2), over(3), over(4), over(5, lock: 6)],
   ]
 
-  for turns in unfair { expect between_friends(turns).resume(board("313")) is none }
+  for turns in unfair {
+    expect between_friends(turns).resume(board_named("313")) is none
+  }
 }
 
 test "a saved game can't have the page throw away a win that it would have seen" {
   set_time_limit(120s)
 
   rival = each(Rival.gentle, Rival.sharp, Rival.friend)
-  opening = Round(board("2122"), Setup { rival, side: :circle, starter: :rival })
+  opening = Round(board_named("2122"), Setup { rival, side: :circle, starter: :rival })
   turns = opening.game.turns().filter(turn => turn.lock is none)
   blunders = turns.filter(turn => model.mover_wins(opening.game.after(turn)))
   expect 0 < blunders.size < turns.size
@@ -90,7 +88,7 @@ test "a saved game can't have the page throw away a win that it would have seen"
 
 test "a saved turn is held to the strength that it was taken at, whichever is marked now" {
   (then, now) = (each(Rival.all), each(Rival.all))
-  opening = Round(board("2122"), Setup { rival: now, side: :circle, starter: :rival })
+  opening = Round(board_named("2122"), Setup { rival: now, side: :circle, starter: :rival })
   blunder = opening.game.turns().first_where(turn => model.mover_wins(opening.game.after(turn)))
   saved = SavedGame {
     ..SavedGame(opening),
@@ -112,7 +110,7 @@ test "resuming the hardest games takes no more than two searches' work" {
     Turn { at: third + 1, way },
   ]
   setup = Setup { side: :circle, rival: :sharp, starter: :rival }
-  round = Round.replayed(board(code), setup, turns, List.filled(4, Rival.sharp), false)
+  round = Round.replayed(board_named(code), setup, turns, List.filled(4, Rival.sharp), false)
     else panic("they're fair")
   saved = SavedGame(round.answered(1))
   expect sim.bytes_allocated(() => { _ = saved.resume(round.board) }) < 30_000_000

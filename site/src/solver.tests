@@ -1,12 +1,8 @@
 import random
-import ./braid { from_counts }
 import ./deal
 import ./game { Side }
 import ./model
-
-fn start(counts: [Int], first: Side) -> Game {
-  Game.start(from_counts(counts).shadow(), first) else panic("it's one loop")
-}
+import ./samples { random_turn, start }
 
 test "on the trefoil's shadow, Circle wins by going against whatever Knot does" {
   expect can_win(start([3], :circle))
@@ -37,10 +33,7 @@ test "it agrees with a model that only counts twists" (
   var rng = random.new(seed)
   var game = Game.start(deal.pick(size, none, roll), first) else panic("it's one loop")
   while not game.is_over() {
-    // Most turns in the list use the lock, so it's often kept on purpose.
-    keeps_lock = rng.chance(0.7)
-    turns = game.turns().filter(turn => not keeps_lock or turn.lock is none)
-    game = game.after(turns[rng.below(turns.size)])
+    game = game.after(random_turn(game, edit rng))
     expect can_win(game) == model.mover_wins(game)
   }
 }

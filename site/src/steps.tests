@@ -1,8 +1,8 @@
 // Steps and questions that the page tests share.
 import test_tabs { BrowserTab, css, open_blank_tab, open_tab, role, wait }
-import ./deal
 import ./game { Game, Side, Turn }
 import ./model
+import ./samples { board_named }
 
 // Opens a board, after pressing these buttons in the New game form.
 pub fn open_board(code: Str, choices: [Str]) -> BrowserTab {
@@ -64,7 +64,7 @@ pub fn enter(tab: BrowserTab, turn: Turn) {
 }
 
 pub fn opening(tab: BrowserTab, side: Side = :knot) -> Game {
-  model.opening(deal.by_code(tab.address().cut('=').1 else "") else panic("no such board"), side)
+  model.opening(board_named(tab.address().cut('=').1 else ""), side)
 }
 
 // Takes a turn that the model says wins, and returns the game after any answer to it.

@@ -1,5 +1,5 @@
 import ./braid { from_counts }
-import ./deal
+import ./samples { decided }
 
 fn moves(counts: [Int]) -> List<Move> { tighten(from_counts(counts)).steps.map(step => step.move) }
 
@@ -22,9 +22,7 @@ test "when the first twist cancels, the second unwinds" {
 }
 
 test "each step begins where the last one ended" (roll: u16, ways: [Way; 11]) {
-  var braid = deal.pick(:large, none, roll)
-  for at, way in ways { braid.crossings[at].way = way }
-
+  var braid = decided(:large, roll, ways)
   tightening = tighten(braid)
   for step in tightening.steps {
     expect step.before == braid and braid.is_one_loop()
