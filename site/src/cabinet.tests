@@ -1,5 +1,5 @@
 import test_tabs { BrowserTab, css, open_tab }
-import ./steps { decide_all, dial, friends, open_board, play_out_carelessly }
+import ./steps { decide_all, dial_lines, friends, open_board, play_out_carelessly, score }
 
 with test_tabs
 
@@ -11,12 +11,12 @@ test "a knot goes in the cabinet when it's been shown, and only once" {
   expect tied(tab) == []
   tab.click("Skip")
   expect tied(tab) == ["7₄ endless"]
-  expect dial(tab) == ["A knot!", "Knot wins.", "The endless knot, new to your cabinet"]
+  expect dial_lines(tab) == ["A knot!", "Knot wins.", "The endless knot, new to your cabinet"]
 
   tab.click("Same board")
   decide_all(tab, "uuuuuuu")
   tab.click("Skip")
-  expect dial(tab)[2] == "The endless knot"
+  expect dial_lines(tab)[2] == "The endless knot"
   expect tab.texts(css(".cabinet header p")) == ["1 of the 14 simplest knots tied"]
   expect tab.stored(:local, "record") == `{"wins":0,"helped":0,"losses":0,"tied":["endless"]}`
 }
@@ -34,7 +34,7 @@ test "a knot that's too large for the cabinet is described by its crossings" {
   tab = friends("23112")
   decide_all(tab, "ooooooooo")
   tab.click("Skip")
-  expect dial(tab)[2] == "A knot of 9 crossings" and tied(tab) == []
+  expect dial_lines(tab)[2] == "A knot of 9 crossings" and tied(tab) == []
 }
 
 test "a game against the page is counted once, however often its film is played" {
@@ -44,7 +44,7 @@ test "a game against the page is counted once, however often its film is played"
   tab.click("Skip")
   tab.click("Play")
   tab.click("Skip")
-  expect tab.texts(css(".tally")) == ["Against the page: 0 won, 1 lost"]
+  expect score(tab) == "Against the page: 0 won, 1 lost"
 }
 
 test "a game is added to the score and the knots that were saved" {
@@ -52,7 +52,7 @@ test "a game is added to the score and the knots that were saved" {
   tab.store(:local, "record", `{"wins":3,"losses":5,"tied":["stevedore"]}`)
   play_out_carelessly(tab)
   tab.reload()
-  expect tab.texts(css(".tally")) == ["Against the page: 3 won, 6 lost"]
+  expect score(tab) == "Against the page: 3 won, 6 lost"
   expect tied(tab) == ["6₁ stevedore"]
 }
 
@@ -123,5 +123,5 @@ test "a score that's been edited to the largest number doesn't stop the page" {
   play_out_carelessly(tab)
   tab.click("Skip")
   expect tab.is_visible("The page wins.")
-  expect tab.texts(css(".tally")) == ["Against the page: {wins} won, {Int.max_value()} lost"]
+  expect score(tab) == "Against the page: {wins} won, {Int.max_value()} lost"
 }

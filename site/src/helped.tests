@@ -1,7 +1,8 @@
 // Which wins the score shows as helped.
 import test_tabs { BrowserTab, css, open_tab, wait }
 import ./steps {
-  decide, decide_all, friends, open_board, open_count, opening, play_out_carelessly, play_well, win,
+  ask_for_hint, decide, decide_all, friends, open_board, open_count, opening, play_out_carelessly,
+  play_well, score, win,
 }
 
 with test_tabs
@@ -10,8 +11,6 @@ fn take_one_back(tab: BrowserTab) {
   decide(tab, 1, "Over")
   tab.click("Take back")
 }
-
-fn score(tab: BrowserTab) -> Text { tab.texts(css(".tally")).join("") }
 
 test "hints make a win helped, and a reload doesn't wash that off" {
   tab = open_board("313", ["Sharp"])
@@ -33,8 +32,7 @@ test "hints make a win helped, and a reload doesn't wash that off" {
 
 test "a hint on the first turn is help, and so is taking back" {
   tab = open_tab("/?board=21132")
-  tab.click("Hint")
-  expect tab.texts(css(".aids p")) == ["To win, put crossing 3 over."]
+  expect ask_for_hint(tab) == "To win, put crossing 3 over."
   win(tab, opening(tab))
   expect score(tab) == "Against the page: 1 won (1 with help), 0 lost"
 

@@ -1,5 +1,7 @@
 import test_tabs { BrowserTab, css, open_tab, role }
-import ./steps { decide, decide_all, dial, friends, listed, look_back, open_count }
+import ./steps {
+  decide, decide_all, dial_lines, friends, hint_shown, listed, look_back, open_count,
+}
 
 with test_tabs
 
@@ -12,9 +14,9 @@ fn selected(tab: BrowserTab) -> List<Text> { tab.texts(css(".peg[aria-pressed=tr
 test "a whole game can be played from the keyboard" {
   tab = friends("313")
   press_all(tab, "left l right o")
-  expect dial(tab)[1] == "Knot put crossing 1 over, and locked crossing 7."
+  expect dial_lines(tab)[1] == "Knot put crossing 1 over, and locked crossing 7."
   press_all(tab, "right o right o right o right o right u right u s")
-  expect dial(tab) == ["A plain circle!", "Circle wins."]
+  expect dial_lines(tab) == ["A plain circle!", "Circle wins."]
 }
 
 test "the arrows go round the ring, past what's decided or locked" {
@@ -39,16 +41,16 @@ test "keys do nothing without a crossing, on one's own lock, or on the page's tu
   press_all(tab, "o u l z s right l right o")
   expect open_count(tab) == 7
   press_all(tab, "right o right o h")
-  expect open_count(tab) == 6 and dial(tab)[0] == "The page’s turn"
+  expect open_count(tab) == 6 and dial_lines(tab)[0] == "The page’s turn"
 }
 
 test "H asks for a hint, and Z takes a turn back" {
   tab = friends("313")
   tab.press("h")
-  expect tab.texts(css(".aids p")) == ["To win, put crossing 4 over."]
+  expect hint_shown(tab) == "To win, put crossing 4 over."
   decide(tab, 4, "Over")
   tab.press("z")
-  expect listed(tab) == [] and dial(tab)[0] == "Knot’s turn" and tab.texts(css(".aids p")) == [""]
+  expect listed(tab) == [] and dial_lines(tab)[0] == "Knot’s turn" and hint_shown(tab) == ""
 }
 
 test "keys pressed in the rules don't reach the board" {
@@ -78,5 +80,5 @@ test "the rules describe looking back and its keys, and closing them doesn't end
   }
 
   press_all(tab, "left escape")
-  expect not tab.is_visible(role(:dialog)) and dial(tab)[0] == "Turn 4"
+  expect not tab.is_visible(role(:dialog)) and dial_lines(tab)[0] == "Turn 4"
 }

@@ -1,16 +1,17 @@
 import test_tabs { css, open_tab, role, wait }
-import ./steps { decide, dial, friends, lock, open_board, open_count, play_out_carelessly }
+import ./steps { decide, dial_lines, friends, lock, open_board, open_count, play_out_carelessly }
 
 with test_tabs
 
 test "the page answers a turn, and the board is left alone while it thinks" {
   tab = open_tab("/?board=313")
-  expect dial(tab)[0] == "Your turn"
+  expect dial_lines(tab)[0] == "Your turn"
   decide(tab, 1, "Over")
-  expect dial(tab) == ["The page’s turn", "You put crossing 1 over."]
+  expect dial_lines(tab) == ["The page’s turn", "You put crossing 1 over."]
   expect tab.count(css(".peg:enabled")) == 0
   wait(1s)
-  expect dial(tab)[0] == "Your turn" and dial(tab)[1].starts_with("The page put crossing")
+  expect dial_lines(tab)[0] == "Your turn"
+    and dial_lines(tab)[1].starts_with("The page put crossing")
   wait(10s)
   expect open_count(tab) == 5 and tab.count(css(".peg:enabled")) == 5
 }
@@ -20,7 +21,7 @@ test "the form's choices are played, and remembered" {
   tab.click("New game")
   for choice in ["A plain circle", "11", "Your opponent"] { tab.click(role(:button, choice)) }
   tab.click("Lay out the cord")
-  expect open_count(tab) == 11 and dial(tab) == ["The page’s turn"]
+  expect open_count(tab) == 11 and dial_lines(tab) == ["The page’s turn"]
   expect tab.texts(css(".players strong")) == ["The page", "You"]
   expect tab.texts(css(".players [data-side=circle] strong")) == ["You"]
   expect tab.texts(css(".players li > span")) == ["hoping for a knot", "hoping for a circle"]
@@ -49,7 +50,7 @@ test "closing the form leaves the game and the choices as they were" {
   tab.click("Sharp")
   tab.press("escape")
   wait(2s)
-  expect dial(tab)[0] == "Circle’s turn" and open_count(tab) == 6
+  expect dial_lines(tab)[0] == "Circle’s turn" and open_count(tab) == 6
   tab.click("New game")
   expect tab.attribute("A friend", "aria-pressed") == "true"
 }
@@ -60,7 +61,7 @@ test "a new game begun while the page is thinking gets no stray turn" {
   tab.click("New game")
   tab.click("Lay out the cord")
   wait(5s)
-  expect open_count(tab) == 9 and dial(tab)[0] == "Your turn"
+  expect open_count(tab) == 9 and dial_lines(tab)[0] == "Your turn"
   expect not tab.address().ends_with("=313")
 }
 
@@ -98,7 +99,7 @@ test "a smaller board can replace a large one while a crossing is selected and a
   tab.click(role(:button, "7"))
   tab.click("Lay out the cord")
   expect open_count(tab) == 7 and tab.count(css(".peg[data-side]")) == 0
-  expect dial(tab)[0] == "Knot’s turn"
+  expect dial_lines(tab)[0] == "Knot’s turn"
 }
 
 test "each way to play on keeps the opponent, and who starts" {
@@ -107,7 +108,7 @@ test "each way to play on keeps the opponent, and who starts" {
   tab.click("Skip")
   button = each("Same board", "Swap sides", "Play again")
   tab.click(button)
-  expect dial(tab) == ["The page’s turn"]
+  expect dial_lines(tab) == ["The page’s turn"]
 
   tab.click("New game")
   side = if button == "Swap sides" { "A plain circle" } else { "A knot" }

@@ -9,7 +9,7 @@ import ./round { Round }
 import ./samples { random_turn }
 import ./saved_game { SavedGame }
 import ./setup { Setup }
-import ./steps { decide, decide_all, dial, enter, look_back, on_touch_screen, pick_turn }
+import ./steps { decide, decide_all, dial_lines, enter, look_back, on_touch_screen, pick_turn }
 
 with test_tabs
 
@@ -24,7 +24,7 @@ test "on a phone, the arrows hide neither word on a crossing that has both marks
   for crossing in [1, 2, 4, 5, 6, 7] { decide(tab, crossing, "Over") }
   decide(tab, 3, "Under")
   look_back(tab)
-  expect dial(tab)[0] == "Turn 7" and tab.texts(css(".mark b")) == ["under", "over"]
+  expect dial_lines(tab)[0] == "Turn 7" and tab.texts(css(".mark b")) == ["under", "over"]
   buttons = tab.bounding_boxes(css(".dial button"))
   for box in tab.bounding_boxes(css(".mark, .mark b")) {
     expect not buttons.any(button => button.overlaps(box))

@@ -1,10 +1,12 @@
 // Keeping a game through a reload.
 import test_tabs { BrowserTab, css, open_tab, role, wait }
-import ./steps { dial, friends, listed, lock, open_board, open_count, play_out_carelessly }
+import ./steps {
+  dial_lines, friends, listed, lock, open_board, open_count, play_out_carelessly, score,
+}
 
 with test_tabs
 
-fn decided(tab: BrowserTab) -> List<Text> {
+fn decided_pegs(tab: BrowserTab) -> List<Text> {
   pegs = List.filled_by(tab.count(css(".peg")), at => css(".peg.decided:nth-child({at + 1})"))
   pegs.filter(peg => tab.count(peg) == 1).map(peg => tab.name_of(peg))
 }
@@ -21,11 +23,11 @@ test "a reload keeps the crossings, the turn, the locks and what can be taken ba
   tab = with_lock_standing()
   tab.reload()
   expect open_count(tab) == 5 and tab.is_disabled("Crossing 4, locked")
-  expect dial(tab) == ["Knot’s turn", "Circle put crossing 2 under, and locked crossing 4."]
+  expect dial_lines(tab) == ["Knot’s turn", "Circle put crossing 2 under, and locked crossing 4."]
   expect tab.texts(css(".players small")) == ["Lock unused", "Lock used"]
 
   tab.click("Take back")
-  expect open_count(tab) == 6 and dial(tab)[0] == "Circle’s turn"
+  expect open_count(tab) == 6 and dial_lines(tab)[0] == "Circle’s turn"
   expect tab.texts(css(".players small")) == ["Lock unused", "Lock unused"]
 
   tab.reload()
@@ -50,7 +52,7 @@ test "the page takes a turn that a reload interrupted, once" {
   tab = open_board("313", ["Sharp"])
   steps.decide(tab, 1, "Over")
   tab.reload()
-  expect dial(tab)[0] == "The page’s turn"
+  expect dial_lines(tab)[0] == "The page’s turn"
   wait(5s)
   expect open_count(tab) == 5
 
@@ -68,7 +70,8 @@ test "each tab keeps its own game" {
   steps.decide(second, 7, "Under")
   first.reload()
   second.reload()
-  expect decided(first) == ["Crossing 1, over"] and decided(second) == ["Crossing 7, under"]
+  expect decided_pegs(first) == ["Crossing 1, over"]
+    and decided_pegs(second) == ["Crossing 7, under"]
   expect open_count(open_tab("/?board=313")) == 7
 
   first.visit("/?board=21132")
@@ -78,7 +81,7 @@ test "each tab keeps its own game" {
 test "going to another board, or to none, abandons the game" {
   tab = with_lock_standing()
   tab.visit(each("/", "/?board=2122", "/?board=4113"))
-  expect decided(tab) == []
+  expect decided_pegs(tab) == []
   tab.visit("/?board=313")
   expect open_count(tab) == 7
 }
@@ -97,7 +100,7 @@ test "a new game replaces the saved one" {
   tab.click("Lay out the cord")
   steps.decide(tab, 9, "Under")
   tab.reload()
-  expect decided(tab) == ["Crossing 9, under"]
+  expect decided_pegs(tab) == ["Crossing 9, under"]
 }
 
 test "a finished game starts afresh, and isn't counted again" {
@@ -107,7 +110,7 @@ test "a finished game starts afresh, and isn't counted again" {
   expect open_count(tab) == 7
   wait(5s)
   tab.reload()
-  expect tab.texts(css(".tally")) == ["Against the page: 0 won, 1 lost"]
+  expect score(tab) == "Against the page: 0 won, 1 lost"
 }
 
 test "a saved game that's nonsense or unfair is dropped, and nothing else is" {

@@ -1,6 +1,6 @@
 import random
 import test_tabs { BrowserTab, css, wait }
-import ./steps { decide_all, dial, friends, open_count }
+import ./steps { decide_all, dial_lines, friends, open_count }
 import ./survey
 
 with test_tabs
@@ -19,11 +19,11 @@ test "a knot is pulled tight before the winner is named" {
   tab = friends("313")
   tab.set_frame_rate(5)
   decide_all(tab, "ooooooo")
-  expect dial(tab) == ["Now pull…", "Knot put crossing 7 over."]
+  expect dial_lines(tab) == ["Now pull…", "Knot put crossing 7 over."]
   wait(2s)
-  expect dial(tab) == ["Step 1 of 1", "The last 7 crossings won’t budge. Pull!"]
+  expect dial_lines(tab) == ["Step 1 of 1", "The last 7 crossings won’t budge. Pull!"]
   wait(4s)
-  expect dial(tab) == ["A knot!", "Knot wins.", "The endless knot, new to your cabinet"]
+  expect dial_lines(tab) == ["A knot!", "Knot wins.", "The endless knot, new to your cabinet"]
 }
 
 test "a circle comes undone a step at a time" {
@@ -31,7 +31,7 @@ test "a circle comes undone a step at a time" {
   tab.click("Step back")
   var captions = List<Text>()
   while not tab.is_visible("Play again") {
-    captions.push(dial(tab)[1])
+    captions.push(dial_lines(tab)[1])
     tab.click("Step forward")
     wait(3s)
   }
@@ -45,7 +45,7 @@ test "a circle comes undone a step at a time" {
     "A twist at the end just unwinds.",
     "Now shake it out…",
   ]
-  expect dial(tab) == ["A plain circle!", "Circle wins."]
+  expect dial_lines(tab) == ["A plain circle!", "Circle wins."]
 }
 
 test "skipping, pausing and winding back don't change the verdict" {
@@ -58,12 +58,12 @@ test "skipping, pausing and winding back don't change the verdict" {
   expect picture(tab) == paused and paused != start
 
   tab.click("Skip")
-  expect dial(tab)[0] == "A plain circle!"
+  expect dial_lines(tab)[0] == "A plain circle!"
   tab.type("How far it's tightened", "45")
-  expect dial(tab)[0] == "Step 3 of 7"
+  expect dial_lines(tab)[0] == "Step 3 of 7"
   tab.click("Play")
   wait(10s)
-  expect dial(tab)[0] == "A plain circle!"
+  expect dial_lines(tab)[0] == "A plain circle!"
 }
 
 test "stepping back goes to the start of the step, and then one step at a time" {
@@ -92,7 +92,7 @@ fn press_quickly(tab: BrowserTab, button: Str, times: Int) -> Text {
   }
 
   wait(6s)
-  dial(tab)[0]
+  dial_lines(tab)[0]
 }
 
 test "a quick second press of a step button is a second step" {
@@ -189,7 +189,7 @@ test "playing from the end starts over" {
   tab.click("Skip")
   wait(5s)
   tab.click("Play")
-  expect dial(tab)[0] == "Step 1 of 7"
+  expect dial_lines(tab)[0] == "Step 1 of 7"
 }
 
 test "with reduced motion, it goes by whole steps" {
@@ -200,21 +200,21 @@ test "with reduced motion, it goes by whole steps" {
   wait(1s)
   expect tab.value("How far it's tightened") == "20"
   wait(10s)
-  expect dial(tab)[0] == "A plain circle!"
+  expect dial_lines(tab)[0] == "A plain circle!"
 }
 
 test "with reduced motion, the first step is described before it's made" {
   tab = finished_circle()
   tab.set_reduced_motion(true)
   wait(2s)
-  expect dial(tab) == ["Step 1 of 7", "An over and an under slide apart."]
+  expect dial_lines(tab) == ["Step 1 of 7", "An over and an under slide apart."]
 }
 
 // Watches until the verdict, and lists the steps that stayed up for long enough to be read.
 fn steps_read(tab: BrowserTab) -> List<Text> {
   var glances = List<Text>()
   while not tab.is_visible("Play again") {
-    glances.push(dial(tab)[0])
+    glances.push(dial_lines(tab)[0])
     wait(400ms)
   }
 
@@ -248,12 +248,12 @@ test "with reduced motion, the step buttons answer at once, but don't pass the f
   tab.set_reduced_motion(true)
   tab.click("Step forward")
   wait(1s)
-  expect dial(tab)[0] == "Step 1 of 7"
+  expect dial_lines(tab)[0] == "Step 1 of 7"
   wait(5s)
   for (button, number) in [("Step forward", 3), ("Step forward", 4), ("Step back", 3)] {
     tab.click(button)
     wait(500ms)
-    expect dial(tab)[0] == "Step {number} of 7"
+    expect dial_lines(tab)[0] == "Step {number} of 7"
   }
 }
 
@@ -261,17 +261,17 @@ test "a game begun in the middle of the film gets a film of its own" {
   tab = finished_circle()
   wait(5s)
   tab.click("Same board")
-  expect open_count(tab) == 7 and dial(tab)[0] == "Knot’s turn"
+  expect open_count(tab) == 7 and dial_lines(tab)[0] == "Knot’s turn"
   decide_all(tab, "ooooooo")
-  expect dial(tab)[0] == "Now pull…"
+  expect dial_lines(tab)[0] == "Now pull…"
   wait(2s)
-  expect dial(tab)[0] == "Step 1 of 1"
+  expect dial_lines(tab)[0] == "Step 1 of 1"
 }
 
 test "swapping sides keeps the board, and playing again deals another" {
   tab = finished_circle()
   tab.click("Swap sides")
-  expect dial(tab)[0] == "Circle’s turn" and tab.address().ends_with("=313")
+  expect dial_lines(tab)[0] == "Circle’s turn" and tab.address().ends_with("=313")
   decide_all(tab, "ooooooo")
   tab.click("Skip")
   tab.click("Play again")

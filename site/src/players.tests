@@ -1,8 +1,8 @@
 // Switching between Gentle and Sharp in the middle of a game.
 import test_tabs { BrowserTab, css, open_tab, role, wait }
 import ./steps {
-  decide, dial, friends, listed, lock, look_back, open_board, open_count, opening, pick_turn,
-  play_out_carelessly, play_well, reported_turn, slips, win,
+  ask_for_hint, decide, dial_lines, friends, hint_shown, listed, lock, look_back, open_board,
+  open_count, opening, pick_turn, play_out_carelessly, play_well, reported_turn, score, slips, win,
 }
 
 with test_tabs
@@ -15,10 +15,6 @@ fn marked(tab: BrowserTab) -> Text {
   expect tab.count(css(".players [aria-pressed=true] svg")) == 1
   tab.texts(css(".players [aria-pressed=true]")).join("")
 }
-
-fn hint(tab: BrowserTab) -> Text { tab.texts(css(".aids p")).join("") }
-
-fn score(tab: BrowserTab) -> Text { tab.texts(css(".tally")).join("") }
 
 fn choices(tab: BrowserTab) -> List<Text> {
   tab.click("New game")
@@ -41,8 +37,8 @@ test "a switch isn't a turn, and the page plays at the new strength" {
   decide(tab, 1, "Over")
   wait(1s)
   expect has_answered_sharply(tab)
-  tab.click("Hint")
-  expect hint(tab) == "No choice wins against perfect play. Hope for a slip, or take a turn back."
+  expect ask_for_hint(tab)
+    == "No choice wins against perfect play. Hope for a slip, or take a turn back."
 }
 
 test "a switch while the page is thinking counts for that turn, and for later games" {
@@ -75,7 +71,7 @@ test "switching back and forth neither holds up the page's turn nor repeats it" 
   expect has_answered_sharply(tab)
   tab.click("Gentle")
   wait(10s)
-  expect has_answered_sharply(tab) and dial(tab)[0] == "Your turn"
+  expect has_answered_sharply(tab) and dial_lines(tab)[0] == "Your turn"
 }
 
 test "Take back doesn't undo a switch" {
@@ -88,8 +84,7 @@ test "Take back doesn't undo a switch" {
   decide(tab, 1, "Over")
   wait(1s)
   expect listed(tab).size == 2 and reported_turn(tab).lock is none
-  tab.click("Hint")
-  expect hint(tab).starts_with("To win")
+  expect ask_for_hint(tab).starts_with("To win")
 }
 
 test "a switch isn't help, and practice keeps it and can be switched too" {
@@ -117,7 +112,7 @@ test "a switch leaves the hint, the drafted lock and the picked crossing" {
   lock(tab, 5)
   tab.click("Crossing 3")
   tab.click("Sharp")
-  expect hint(tab) == "To win, put crossing 3 over."
+  expect hint_shown(tab) == "To win, put crossing 3 over."
   tab.click("Over")
   expect listed(tab) == ["1. You put crossing 3 over, and locked crossing 5."]
 }

@@ -1,8 +1,8 @@
 // Playing on from a turn of a finished game.
 import test_tabs { BrowserTab, css, open_tab, wait }
 import ./steps {
-  decide, decide_all, dial, friends, listed, lock, look_back, open_board, open_count, opening,
-  pick_turn, play_out_carelessly, slips, summary, win,
+  decide, decide_all, dial_lines, follow_hints, friends, listed, lock, look_back, open_board,
+  open_count, opening, pick_turn, play_out_carelessly, slips, summary, win,
 }
 
 with test_tabs
@@ -15,7 +15,7 @@ fn play_from(tab: BrowserTab, number: Int) {
 fn is_practice(tab: BrowserTab) -> Bool { tab.is_visible("Practice") }
 
 // The score, and then the knots that have been tied.
-fn cabinet(tab: BrowserTab) -> List<Text> { tab.texts(css(".tally, .tied p")) }
+fn score_and_knots(tab: BrowserTab) -> List<Text> { tab.texts(css(".tally, .tied p")) }
 
 fn put_over(tab: BrowserTab, crossings: [Int]) {
   for crossing in crossings { decide(tab, crossing, "Over") }
@@ -42,7 +42,7 @@ test "practice keeps the earlier turns and their locks" {
 
   look_back(tab)
   play_from(tab, 2)
-  expect is_practice(tab) and dial(tab)[0] == "Circle’s turn"
+  expect is_practice(tab) and dial_lines(tab)[0] == "Circle’s turn"
   expect listed(tab) == ["1. Knot put crossing 3 under, and locked crossing 5."]
   expect tab.texts(css(".players small")) == ["Lock used", "Lock unused"]
   expect tab.is_disabled("Crossing 5, locked") and tab.is_disabled("Take back")
@@ -60,10 +60,10 @@ test "practice survives a reload, counts for nothing, and can be practiced on in
 
   // The cabinet is the same while the film plays, as well as after it.
   put_over(tab, [3, 4, 5, 6, 7])
-  expect is_practice(tab) and cabinet(tab) == ["3₁ trefoil"]
+  expect is_practice(tab) and score_and_knots(tab) == ["3₁ trefoil"]
   tab.click("Skip")
-  expect dial(tab) == ["A knot!", "Knot wins.", "The endless knot"]
-  expect is_practice(tab) and cabinet(tab) == ["3₁ trefoil"]
+  expect dial_lines(tab) == ["A knot!", "Knot wins.", "The endless knot"]
+  expect is_practice(tab) and score_and_knots(tab) == ["3₁ trefoil"]
 
   tab.click("Look back")
   expect is_practice(tab) and summary(tab) == "Circle lost it at turn 2."
@@ -74,25 +74,14 @@ test "practice survives a reload, counts for nothing, and can be practiced on in
   decide(tab, 2, "Under")
   put_over(tab, [5, 6, 7])
   tab.click("Skip")
-  expect dial(tab)[0] == "A plain circle!" and tab.texts(css(".working .sum"))[2] == "3 + 1/0 = 1/0"
+  expect dial_lines(tab)[0] == "A plain circle!"
+    and tab.texts(css(".working .sum"))[2] == "3 + 1/0 = 1/0"
   expect tab.has_text(css(".working"), "1/0 isn’t a mistake")
   tab.click("Look back")
   expect slips(tab) == ["1: put crossing 4 over."] and summary(tab) == "Knot lost it at turn 1."
 
   tab.reload()
-  expect not is_practice(tab) and listed(tab) == [] and cabinet(tab) == ["3₁ trefoil"]
-}
-
-// Follows each hint to the end of the game.
-fn follow_hints(tab: BrowserTab) {
-  while open_count(tab) > 0 {
-    tab.click("Hint")
-    hint = tab.texts(css(".aids p"))[0]
-    numbers = hint.words().list().filter_map(word => word.to_int())
-    if numbers.size == 2 { lock(tab, numbers[0]) }
-    decide(tab, numbers[numbers.size - 1], if hint.ends_with("over.") { "Over" } else { "Under" })
-    wait(1s)
-  }
+  expect not is_practice(tab) and listed(tab) == [] and score_and_knots(tab) == ["3₁ trefoil"]
 }
 
 test "against the page, neither losing nor winning at practice changes the score" {
@@ -103,25 +92,27 @@ test "against the page, neither losing nor winning at practice changes the score
   play_out_carelessly(tab)
   look_back(tab)
   expect summary(tab) == "You lost it at turn 1." and slips(tab) == ["1: put crossing 4 over."]
-  expect cabinet(tab) == ["Against the page: 0 won, 1 lost"]
+  expect score_and_knots(tab) == ["Against the page: 0 won, 1 lost"]
 
   play_from(tab, 2)
-  expect open_count(tab) == 6 and dial(tab)[0] == "The page’s turn" and tab.is_disabled("Take back")
+  expect open_count(tab) == 6
+    and dial_lines(tab)[0] == "The page’s turn"
+    and tab.is_disabled("Take back")
   wait(1s)
   expect open_count(tab) == 5 and tab.is_disabled("Take back")
   play_out_carelessly(tab)
-  expect cabinet(tab) == ["Against the page: 0 won, 1 lost"]
+  expect score_and_knots(tab) == ["Against the page: 0 won, 1 lost"]
 
   look_back(tab)
   play_from(tab, 1)
   tab.reload()
   follow_hints(tab)
   tab.click("Skip")
-  expect tab.is_visible("You win.") and cabinet(tab) == ["Against the page: 0 won, 1 lost"]
+  expect tab.is_visible("You win.") and score_and_knots(tab) == ["Against the page: 0 won, 1 lost"]
 
   tab.click("Same board")
   win(tab, opening(tab))
-  expect cabinet(tab)[0] == "Against the page: 1 won, 1 lost"
+  expect score_and_knots(tab)[0] == "Against the page: 1 won, 1 lost"
 }
 
 test "every other way on starts an ordinary game" {
@@ -142,8 +133,8 @@ test "practice in one tab neither hides nor undoes a game that another tab finis
   put_over(practicing, [3, 4, 5, 6])
   decide_all(other, "ooooooo")
   put_over(practicing, [7])
-  expect not is_practice(other) and cabinet(practicing) == ["3₁ trefoil", "7₆"]
-  expect cabinet(open_tab("/")) == ["3₁ trefoil", "7₆"]
+  expect not is_practice(other) and score_and_knots(practicing) == ["3₁ trefoil", "7₆"]
+  expect score_and_knots(open_tab("/")) == ["3₁ trefoil", "7₆"]
 }
 
 test "a game that was saved before there was practice is an ordinary one" {
@@ -157,7 +148,7 @@ test "a game that was saved before there was practice is an ordinary one" {
   expect listed(tab) == ["1. Knot put crossing 1 over."] and not is_practice(tab)
   put_over(tab, [2, 3, 4, 5, 6, 7])
   tab.click("Skip")
-  expect cabinet(tab) == ["7₄ endless"]
+  expect score_and_knots(tab) == ["7₄ endless"]
 }
 
 // Scrolling goes by whole pixels, and the cord's size doesn't.

@@ -3,7 +3,7 @@ import test_tabs { BrowserTab, css, open_tab, wait }
 import ./braid { Braid, from_counts }
 import ./jones { Polynomial }
 import ./knots { Knot }
-import ./steps { decide_all, dial, friends }
+import ./steps { decide_all, dial_lines, friends }
 import ./survey
 
 with test_tabs
@@ -73,7 +73,7 @@ test "what's painted is the knot that was played, from the first frame to the ve
 
   tab.click("Skip")
   expect painted_knot(tab) == played
-  expect dial(tab).any(line => line.starts_with(verdict))
+  expect dial_lines(tab).any(line => line.starts_with(verdict))
 }
 
 test "each place in the cabinet shows the knot that it's labeled with" {

@@ -5,7 +5,7 @@ import ./deal
 import ./game { Side }
 import ./model
 import ./samples { board_named, random_turn }
-import ./steps { dial, enter, open_board, reported_turn }
+import ./steps { dial_lines, enter, open_board, reported_turn }
 
 with test_tabs
 
@@ -33,7 +33,7 @@ fn chances_given(code: Str, rival: Str, side: Side, starter: Str, games: Int) ->
     }
 
     tab.click("Skip")
-    expect dial(tab)[1]
+    expect dial_lines(tab)[1]
       == if model.mover_wins(game) == (game.mover == side) { "You win." } else { "The page wins." }
 
     tab.click("Same board")

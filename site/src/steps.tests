@@ -49,7 +49,7 @@ pub fn play_out_carelessly(tab: BrowserTab) {
 
 // Reads a sentence such as "The page put crossing 3 over, and locked crossing 5."
 pub fn reported_turn(tab: BrowserTab) -> Turn {
-  sentence = dial(tab)[1]
+  sentence = dial_lines(tab)[1]
   numbers = sentence.replace(".", "").words().list().filter_map(word => word.to_int())
   Turn {
     at: numbers[0] - 1,
@@ -84,7 +84,31 @@ pub fn win(tab: BrowserTab, from: Game) {
   expect tab.is_visible("You win.")
 }
 
-pub fn dial(tab: BrowserTab) -> List<Text> { tab.texts(css(".dial h2, .dial p")) }
+pub fn hint_shown(tab: BrowserTab) -> Text {
+  [line] = tab.texts(css(".aids p")) else panic("there's one line for a hint")
+  line
+}
+
+pub fn ask_for_hint(tab: BrowserTab) -> Text {
+  tab.click("Hint")
+  hint_shown(tab)
+}
+
+// Follows each hint to the end of the game.
+pub fn follow_hints(tab: BrowserTab) {
+  while open_count(tab) > 0 {
+    hint = ask_for_hint(tab)
+    numbers = hint.words().list().filter_map(word => word.to_int())
+    if numbers.size == 2 { lock(tab, numbers[0]) }
+    decide(tab, numbers[numbers.size - 1], if hint.ends_with("over.") { "Over" } else { "Under" })
+    wait(1s)
+  }
+}
+
+pub fn score(tab: BrowserTab) -> Text { tab.texts(css(".tally")).join("") }
+
+// The heading and the sentences in the middle of the ring.
+pub fn dial_lines(tab: BrowserTab) -> List<Text> { tab.texts(css(".dial h2, .dial p")) }
 
 pub fn open_count(tab: BrowserTab) -> Int { tab.count(css(".peg:not(.decided)")) }
 

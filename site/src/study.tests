@@ -1,6 +1,6 @@
 import test_tabs { BrowserTab, css, role, wait }
 import ./steps {
-  decide, decide_all, dial, friends, listed, lock, look_back, open_board, pick_turn,
+  decide, decide_all, dial_lines, friends, listed, lock, look_back, open_board, pick_turn,
   play_out_carelessly, slips, summary,
 }
 
@@ -44,7 +44,7 @@ test "it opens where the game was lost, and marks both players' slips" {
   expect crossings(tab) == ["1, over", "2, over", "3, under", "4", "5", "6", "7"]
   expect tab.texts(css(".bead")) == ["+1", "+1", "−1", "4", "5", "6", "7"]
   expect tab.texts(css(".working .sum")) == ["1 = 1/1", "0 so far", "0 so far"]
-  expect dial(tab)
+  expect dial_lines(tab)
     == ["Turn 4", "Circle put crossing 4 over.", "A slip. Better: put crossing 4 under."]
   expect marks(tab) == ["Crossing 4, played: over", "Crossing 4, better: under"]
   expect slips(tab) == [
@@ -59,17 +59,17 @@ test "the arrows move one turn and stop at the ends, and Escape leaves" {
   tab = lost_at_four()
   look_back(tab)
   for _ in 0..5 { tab.press("left") }
-  expect dial(tab)[0] == "Turn 1" and tab.is_disabled("Previous turn")
+  expect dial_lines(tab)[0] == "Turn 1" and tab.is_disabled("Previous turn")
   expect crossings(tab) == ["1", "2", "3", "4", "5", "6", "7"]
   tab.press("right")
   expect tab.texts(css(".turn[aria-current=true] b")) == ["2."]
   for _ in 0..9 { tab.press("right") }
-  expect dial(tab) == ["Turn 7", "Knot put crossing 7 over."] and tab.is_disabled("Next turn")
+  expect dial_lines(tab) == ["Turn 7", "Knot put crossing 7 over."] and tab.is_disabled("Next turn")
   expect marks(tab) == ["Crossing 7, played: over"]
   tab.click("Previous turn")
-  expect dial(tab)[0] == "Turn 6"
+  expect dial_lines(tab)[0] == "Turn 6"
   tab.press("escape")
-  expect dial(tab)[0] == "A knot!" and tab.is_focused("Look back")
+  expect dial_lines(tab)[0] == "A knot!" and tab.is_focused("Look back")
 }
 
 test "locks count, and show as they stood" {
@@ -102,7 +102,7 @@ test "with no slips, it opens at the first turn" {
   for crossing in [4, 1, 2, 3, 5, 6, 7] { decide(tab, crossing, "Over") }
   look_back(tab)
   expect summary(tab) == "Circle never had a forced win."
-  expect slips(tab) == [] and dial(tab)[0] == "Turn 1"
+  expect slips(tab) == [] and dial_lines(tab)[0] == "Turn 1"
 }
 
 test "on the largest board, slips are found from the first turn to the last" {
@@ -116,7 +116,7 @@ test "on the largest board, slips are found from the first turn to the last" {
     "11: put crossing 11 over.",
   ]
   tab.click("Back to the verdict")
-  expect dial(tab)[2] == "The figure-eight knot, new to your cabinet"
+  expect dial_lines(tab)[2] == "The figure-eight knot, new to your cabinet"
 }
 
 test "against the page, the summary says You" {
@@ -142,7 +142,7 @@ test "it goes back to the verdict, even if the film had been set going again" {
   tab.click("Play")
   tab.click("Look back")
   tab.click("Back to the verdict")
-  expect dial(tab)[0] == "A knot!"
+  expect dial_lines(tab)[0] == "A knot!"
 }
 
 test "a new game ends the look back, and the next one waits for its own verdict" {
@@ -150,9 +150,9 @@ test "a new game ends the look back, and the next one waits for its own verdict"
   look_back(tab)
   tab.click("New game")
   tab.click("Lay out the cord")
-  expect dial(tab)[0] == "Knot’s turn" and listed(tab) == []
+  expect dial_lines(tab)[0] == "Knot’s turn" and listed(tab) == []
   decide_all(tab, "ooooooooo")
-  expect dial(tab)[0] == "Now pull…" and slips(tab) == [] and not tab.is_visible("Look back")
+  expect dial_lines(tab)[0] == "Now pull…" and slips(tab) == [] and not tab.is_visible("Look back")
 }
 
 test "on a phone, each turn can be stepped to and read, and nothing covers a number" {
@@ -166,7 +166,7 @@ test "on a phone, each turn can be stepped to and read, and nothing covers a num
   // Picking from the foot of the list scrolls the page, and the cord has to stay in view.
   pick_turn(tab, 11)
   for number in reverse 1..=11 {
-    expect dial(tab)[0] == "Turn {number}" and not tab.overflows_horizontally(css("html"))
+    expect dial_lines(tab)[0] == "Turn {number}" and not tab.overflows_horizontally(css("html"))
     for box in tab.bounding_boxes(css(".cord, .dial p, .dial button")) {
       expect box.y >= 0.0 and box.y + box.height <= 640.0
     }

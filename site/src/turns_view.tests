@@ -1,5 +1,5 @@
 import test_tabs { wait }
-import ./steps { decide, dial, friends, listed, lock, open_board }
+import ./steps { decide, dial_lines, friends, listed, lock, open_board }
 
 with test_tabs
 
@@ -23,9 +23,10 @@ test "the list has each turn and its lock, and follows Take back and reloads" {
 test "against the page, the list says whose turns were the page's" {
   tab = open_board("313", ["A plain circle", "Your opponent"])
   wait(1s)
-  first = dial(tab)[1]
+  first = dial_lines(tab)[1]
   tab.press("right")
   tab.press("u")
-  expect first.starts_with("The page put") and listed(tab) == ["1. {first}", "2. {dial(tab)[1]}"]
+  expect first.starts_with("The page put")
+    and listed(tab) == ["1. {first}", "2. {dial_lines(tab)[1]}"]
   expect listed(tab)[1].starts_with("2. You put")
 }
