@@ -3,19 +3,6 @@ import ./steps { decide, dial_lines, friends, lock, open_board, open_count, play
 
 with test_tabs
 
-test "the page answers a turn, and the board is left alone while it thinks" {
-  tab = open_tab("/?board=313")
-  expect dial_lines(tab)[0] == "Your turn"
-  decide(tab, 1, "Over")
-  expect dial_lines(tab) == ["The page’s turn", "You put crossing 1 over."]
-  expect tab.count(css(".peg:enabled")) == 0
-  wait(1s)
-  expect dial_lines(tab)[0] == "Your turn"
-    and dial_lines(tab)[1].starts_with("The page put crossing")
-  wait(10s)
-  expect open_count(tab) == 5 and tab.count(css(".peg:enabled")) == 5
-}
-
 test "the form's choices are played, and remembered" {
   tab = open_tab("/")
   tab.click("New game")
@@ -55,40 +42,12 @@ test "closing the form leaves the game and the choices as they were" {
   expect tab.attribute("A friend", "aria-pressed") == "true"
 }
 
-test "a new game begun while the page is thinking gets no stray turn" {
-  tab = open_tab("/?board=313")
-  decide(tab, 1, "Over")
-  tab.click("New game")
-  tab.click("Lay out the cord")
-  wait(5s)
-  expect open_count(tab) == 9 and dial_lines(tab)[0] == "Your turn"
-  expect not tab.address().ends_with("=313")
-}
-
-test "the page takes its full time over a game that was begun while it was thinking" {
-  tab = open_board("313", ["Your opponent"])
-  wait(600ms)
-  tab.click("New game")
-  tab.click("Lay out the cord")
-  wait(600ms)
-  expect open_count(tab) == 9
-  wait(400ms)
-  expect open_count(tab) == 8
-}
-
 test "a choice in another tab doesn't change the game in this one" {
   tab = open_tab("/?board=313")
   _ = friends("2122")
   decide(tab, 1, "Over")
   wait(1s)
   expect open_count(tab) == 5
-}
-
-test "the sharp page wins a small board that it starts, on either side" {
-  tab = open_board("2122", [each("A knot", "A plain circle"), "Sharp", "Your opponent"])
-  play_out_carelessly(tab)
-  tab.click("Skip")
-  expect tab.is_visible("The page wins.")
 }
 
 test "a smaller board can replace a large one while a crossing is selected and another locked" {

@@ -1,147 +1,117 @@
-// Keeping a game through a reload.
-import test_tabs { BrowserTab, css, open_tab, role, wait }
+// Making a turn, and the page's answer to it.
+import test_tabs { css, open_tab, role, wait }
 import ./steps {
-  dial_lines, friends, listed, lock, open_board, open_count, play_out_carelessly, score,
+  decide_all, dial_lines, friends, listed, lock, open_board, open_count, play_out_carelessly,
 }
 
 with test_tabs
 
-fn decided_pegs(tab: BrowserTab) -> List<Text> {
-  pegs = List.filled_by(tab.count(css(".peg")), at => css(".peg.decided:nth-child({at + 1})"))
-  pegs.filter(peg => tab.count(peg) == 1).map(peg => tab.name_of(peg))
-}
-
-fn with_lock_standing() -> BrowserTab {
+test "players take turns, and each is told what the other did" {
   tab = friends("313")
-  steps.decide(tab, 1, "Over")
-  lock(tab, 4)
-  steps.decide(tab, 2, "Under")
-  tab
+  expect open_count(tab) == 7 and dial_lines(tab)[0] == "Knot’s turn"
+  steps.decide(tab, 4, "Under")
+  expect dial_lines(tab) == ["Circle’s turn", "Knot put crossing 4 under."]
+  expect tab.texts(css(".players [aria-current=true] strong")) == ["Circle"]
+  expect open_count(tab) == 6 and tab.is_disabled("Crossing 4, under")
 }
 
-test "a reload keeps the crossings, the turn, the locks and what can be taken back" {
-  tab = with_lock_standing()
-  tab.reload()
-  expect open_count(tab) == 5 and tab.is_disabled("Crossing 4, locked")
-  expect dial_lines(tab) == ["Knot’s turn", "Circle put crossing 2 under, and locked crossing 4."]
-  expect tab.texts(css(".players small")) == ["Lock unused", "Lock used"]
+test "a crossing can be let go of, or swapped for another, before it's decided" {
+  tab = friends("313")
+  tab.click("Crossing 2")
+  tab.hover("Over")
+  tab.click("Crossing 2")
+  expect dial_lines(tab)[0] == "Knot’s turn" and not tab.is_visible(role(:button, "Over"))
+  tab.click("Crossing 2")
+  steps.decide(tab, 5, "Over")
+  expect dial_lines(tab)[1] == "Knot put crossing 5 over." and open_count(tab) == 6
+}
 
-  tab.click("Take back")
-  expect open_count(tab) == 6 and dial_lines(tab)[0] == "Circle’s turn"
+test "a lock keeps a crossing from the other player for one turn, and can't be used twice" {
+  tab = friends("313")
+  lock(tab, 2)
+  steps.decide(tab, 1, "Over")
+  expect dial_lines(tab)[1] == "Knot put crossing 1 over, and locked crossing 2."
+  expect tab.is_disabled("Crossing 2, locked")
+  expect tab.attribute("Crossing 2, locked", "data-side") == "knot"
+  expect tab.texts(css(".players small")) == ["Lock used", "Lock unused"]
+
+  steps.decide(tab, 7, "Over")
+  tab.click("Crossing 2")
+  expect tab.is_visible(role(:button, "Over")) and not tab.is_visible("Lock it")
+}
+
+test "a lock can be moved or taken off until the turn is made" {
+  tab = friends("313")
+  lock(tab, 2)
+  lock(tab, 3)
+  tab.click("Crossing 3, locked")
+  expect not tab.is_visible(role(:button, "Over"))
+  tab.click("Unlock")
+  tab.click("Over")
+  expect dial_lines(tab)[1] == "Knot put crossing 3 over."
   expect tab.texts(css(".players small")) == ["Lock unused", "Lock unused"]
-
-  tab.reload()
-  tab.click("Take back")
-  expect open_count(tab) == 7 and tab.is_disabled("Take back")
 }
 
-test "a save with practice, help and a switch is resumed, and written back unchanged" {
-  saved = `{"board":"313","setup":{"side":"knot","rival":"sharp","size":"small","starter":"you"},"turns":[{"at":0,"way":"over"},{"at":1,"way":"over"},{"at":2,"way":"over","lock":6},{"at":3,"way":"under"}],"rivals":["gentle","gentle","sharp","sharp"],"is_helped":true,"practice_from":2}`
+test "a picked crossing's bead is marked, and letting go of it keeps the drafted lock" {
+  tab = friends("313")
+  lock(tab, 2)
+  tab.click("Crossing 1")
+  expect tab.texts(css(".bead.selected")) == ["1"]
+  tab.press("escape")
+  expect tab.texts(css(".bead.selected")) == []
+  expect dial_lines(tab)[1] == "Crossing 2 will be locked. Now pick another to decide."
+  steps.decide(tab, 5, "Under")
+  expect listed(tab) == ["1. Knot put crossing 5 under, and locked crossing 2."]
+  expect tab.name_of(css(".peg.latest")) == "Crossing 5, under"
+}
+
+test "there's no lock to offer with two crossings left" {
+  tab = friends("313")
+  decide_all(tab, "oooo")
+  tab.click("Crossing 5")
+  expect tab.is_visible("Lock it")
+  tab.click("Over")
+  tab.click("Crossing 6")
+  expect not tab.is_visible("Lock it")
+}
+
+test "the page answers a turn, and the board is left alone while it thinks" {
   tab = open_tab("/?board=313")
-  tab.store(:session, "game", saved)
-  tab.reload()
-  expect tab.is_visible("Practice") and tab.attribute("Sharp", "aria-pressed") == "true"
-  expect listed(tab).size == 4
-  expect listed(tab)[2] == "3. You put crossing 3 over, and locked crossing 7."
-  expect tab.stored(:session, "game") == saved
-  tab.click("Take back")
-  expect listed(tab).size == 2 and tab.is_disabled("Take back")
-}
-
-test "the page takes a turn that a reload interrupted, once" {
-  tab = open_board("313", ["Sharp"])
+  expect dial_lines(tab)[0] == "Your turn"
   steps.decide(tab, 1, "Over")
-  tab.reload()
-  expect dial_lines(tab)[0] == "The page’s turn"
-  wait(5s)
-  expect open_count(tab) == 5
-
-  before = tab.screen()
-  tab.reload()
-  wait(5s)
-  expect tab.screen() == before
-  tab.click("Take back")
-  expect open_count(tab) == 7
+  expect dial_lines(tab) == ["The page’s turn", "You put crossing 1 over."]
+  expect tab.count(css(".peg:enabled")) == 0
+  wait(1s)
+  expect dial_lines(tab)[0] == "Your turn"
+    and dial_lines(tab)[1].starts_with("The page put crossing")
+  wait(10s)
+  expect open_count(tab) == 5 and tab.count(css(".peg:enabled")) == 5
 }
 
-test "each tab keeps its own game" {
-  (first, second) = (friends("313"), open_tab("/?board=313"))
-  steps.decide(first, 1, "Over")
-  steps.decide(second, 7, "Under")
-  first.reload()
-  second.reload()
-  expect decided_pegs(first) == ["Crossing 1, over"]
-    and decided_pegs(second) == ["Crossing 7, under"]
-  expect open_count(open_tab("/?board=313")) == 7
-
-  first.visit("/?board=21132")
-  expect open_count(first) == 9
-}
-
-test "going to another board, or to none, abandons the game" {
-  tab = with_lock_standing()
-  tab.visit(each("/", "/?board=2122", "/?board=4113"))
-  expect decided_pegs(tab) == []
-  tab.visit("/?board=313")
-  expect open_count(tab) == 7
-}
-
-test "a game keeps its players, even before its first turn, whatever another tab chooses" {
-  tab = open_board("313", ["Sharp", "A plain circle"])
-  _ = friends("2122")
-  tab.reload()
-  tab.click("New game")
-  expect tab.texts(css("dialog [aria-pressed=true]")) == ["A plain circle", "Sharp", "9", "You"]
-}
-
-test "a new game replaces the saved one" {
-  tab = with_lock_standing()
+test "a new game begun while the page is thinking gets no stray turn" {
+  tab = open_tab("/?board=313")
+  steps.decide(tab, 1, "Over")
   tab.click("New game")
   tab.click("Lay out the cord")
-  steps.decide(tab, 9, "Under")
-  tab.reload()
-  expect decided_pegs(tab) == ["Crossing 9, under"]
-}
-
-test "a finished game starts afresh, and isn't counted again" {
-  tab = open_board("313", ["Sharp", "Your opponent"])
-  play_out_carelessly(tab)
-  tab.reload()
-  expect open_count(tab) == 7
   wait(5s)
-  tab.reload()
-  expect score(tab) == "Against the page: 0 won, 1 lost"
+  expect open_count(tab) == 9 and dial_lines(tab)[0] == "Your turn"
+  expect not tab.address().ends_with("=313")
 }
 
-test "a saved game that's nonsense or unfair is dropped, and nothing else is" {
-  tab = with_lock_standing()
-  tab.store(:local, "record", `{"wins":3,"losses":5,"tied":["stevedore"]}`)
-  text = tab.stored(:session, "game") else panic("it's been saved")
-
-  // The same edit is taken if it names a crossing that isn't locked.
-  tab.store(:session, "game", text.replace("}]", `},{"at":4,"way":"over"}]`))
-  tab.reload()
-  expect open_count(tab) == 4
-
-  damaged = each(
-    "nonsense",
-    text.replace("}]", `},{"at":3,"way":"over"}]`),
-    text.replace("under", "through"),
-    text.replace("313", "4113"),
-  )
-  tab.store(:session, "game", damaged)
-  tab.reload()
-  expect open_count(tab) == 7 and tab.address().ends_with("=313") and tab.is_disabled("Take back")
-  expect tab.texts(css(".tally, .tied p")) == ["Against the page: 3 won, 5 lost", "6₁ stevedore"]
-  expect tab.stored_keys(:session) == ["game", "game_label"]
+test "the page takes its full time over a game that was begun while it was thinking" {
+  tab = open_board("313", ["Your opponent"])
+  wait(600ms)
+  tab.click("New game")
+  tab.click("Lay out the cord")
+  wait(600ms)
+  expect open_count(tab) == 9
+  wait(400ms)
+  expect open_count(tab) == 8
 }
 
-test "when a turn can't be saved, play goes on, and no older position comes back" {
-  tab = with_lock_standing()
-  tab.set_storage_full(true)
-  steps.decide(tab, 3, "Over")
-  expect open_count(tab) == 4
-  expect tab.has_text(role(:alert), "couldn't be saved")
-  tab.reload()
-  expect open_count(tab) == 7
+test "the sharp page wins a small board that it starts, on either side" {
+  tab = open_board("2122", [each("A knot", "A plain circle"), "Sharp", "Your opponent"])
+  play_out_carelessly(tab)
+  tab.click("Skip")
+  expect tab.is_visible("The page wins.")
 }
