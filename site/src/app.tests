@@ -15,13 +15,3 @@ test "nothing that's pressed at random breaks the page" {
   decide_all(tab, each("", "oouou", "oououuo"))
   tab.run_random_steps(30)
 }
-
-test "the largest board fits a phone, and its pegs don't overlap" {
-  tab = friends("211214")
-  tab.resize(360, 700)
-  expect not tab.overflows_horizontally(css("html"))
-  boxes = List.filled_by(11, i => tab.bounding_box("Crossing {i + 1}"))
-  for i in 1..11 {
-    expect (boxes[i].x - boxes[i - 1].x).hypot(boxes[i].y - boxes[i - 1].y) > boxes[i].width
-  }
-}

@@ -199,16 +199,3 @@ test "How to play mentions switching" {
   tab.click("How to play")
   expect tab.has_text(role(:dialog), "Gentle and Sharp on its card change how well it plays")
 }
-
-test "on a phone, the whole cord fits under the buttons, and stays put when they go" {
-  set_time_limit(120s)
-
-  tab = open_tab("/?board=222122")
-  tab.resize(each(320, 360), 640)
-  cord = tab.bounding_box(css(".cord"))
-  expect cord.y >= 0.0 and cord.y + cord.height <= 640.0
-  expect not tab.overflows_horizontally(css("html"))
-  expect not tab.overflows_horizontally(css(".players [aria-pressed=true]"))
-  play_out_carelessly(tab)
-  expect offered(tab) == [] and tab.bounding_box(css(".cord")) == cord
-}

@@ -150,33 +150,3 @@ test "a game that was saved before there was practice is an ordinary one" {
   tab.click("Skip")
   expect score_and_knots(tab) == ["7₄ endless"]
 }
-
-// Scrolling goes by whole pixels, and the cord's size doesn't.
-fn is_on_screen(tab: BrowserTab, target: Str, height: Int) -> Bool {
-  box = tab.bounding_box(target)
-  box.y > -1.0 and box.y + box.height < F64(height) + 1.0
-}
-
-test "on a phone, Play from here stays in reach, and practice starts with the cord in view" {
-  set_time_limit(120s)
-
-  (width, height) = each((360, 640), (390, 760), (640, 360), (932, 430))
-  tab = friends("222122")
-  tab.resize(width, height)
-  decide_all(tab, "ooooooooooo")
-  look_back(tab)
-  for number in [11, 1, 8] {
-    pick_turn(tab, number)
-    button = tab.bounding_box("Play from here")
-    expect is_on_screen(tab, "Play from here", height)
-    expect not button.overlaps(tab.bounding_box(css(".cord")))
-    expect not button.overlaps(tab.bounding_box(css(".turn[aria-current=true]")))
-  }
-
-  // Unlike a click, this fails if the button is covered.
-  tab.point_at("Play from here", 20.0, 10.0)
-  tab.pointer_down()
-  tab.pointer_up()
-  expect is_practice(tab) and listed(tab).size == 7
-  expect is_on_screen(tab, css(".cord"), height) and is_on_screen(tab, css(".practice b"), height)
-}

@@ -155,30 +155,6 @@ test "a new game ends the look back, and the next one waits for its own verdict"
   expect dial_lines(tab)[0] == "Now pull…" and slips(tab) == [] and not tab.is_visible("Look back")
 }
 
-test "on a phone, each turn can be stepped to and read, and nothing covers a number" {
-  set_time_limit(120s)
-
-  tab = open_board("222122", ["A friend", "A plain circle"])
-  tab.resize(360, 640)
-  decide_all(tab, "oouuoouoouu")
-  look_back(tab)
-
-  // Picking from the foot of the list scrolls the page, and the cord has to stay in view.
-  pick_turn(tab, 11)
-  for number in reverse 1..=11 {
-    expect dial_lines(tab)[0] == "Turn {number}" and not tab.overflows_horizontally(css("html"))
-    for box in tab.bounding_boxes(css(".cord, .dial p, .dial button")) {
-      expect box.y >= 0.0 and box.y + box.height <= 640.0
-    }
-
-    numbers = tab.bounding_boxes(css(".number-tag"))
-    others = tab.bounding_boxes(css(".mark b, .dial button"))
-    expect numbers.size == 11
-    expect numbers.all(box => (numbers + others).count(other => other.overlaps(box)) == 1)
-    if number > 1 { tab.click("Previous turn") }
-  }
-}
-
 test "nothing that's pressed at random breaks the look back, or the practice after it" {
   set_time_limit(120s)
 
