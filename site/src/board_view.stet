@@ -3,8 +3,9 @@ import icons { Icon }
 import ./braid { Braid }
 import ./cord { Ring }
 import ./deal
+import ./drawing
 import ./play
-import ./rope_view { Rope }
+import ./rope_view { MarkedRope }
 import ./words
 
 pub view Board() {
@@ -16,7 +17,7 @@ pub view Board() {
     @braid
   }
 
-  <svg class="cord" viewBox="-500 -500 1000 1000" role="img" aria-label="The cord">
+  <svg class="cord" viewBox={drawing.view_box()} role="img" aria-label="The cord">
     <MarkedRope ring={@ring} braid={@shown} marked={play.draft.selected}/>
   </svg>
   <div class="pegs" role="group" aria-label="Crossings" key={deal.code(@braid)}>
@@ -24,13 +25,6 @@ pub view Board() {
       <Peg ring={@ring} braid={@braid} at={at}/>
     }
   </div>
-}
-
-// The cord, with the deciding strand of one crossing in gold.
-pub view MarkedRope(ring: Ring, braid: Braid, marked: Int?) {
-  live strand = marked.map(at => cord.deciding_strand(ring, braid, at)) else []
-
-  <Rope points={cord.at_rest(ring, braid)} thickness={ring.thickness} marked={@strand}/>
 }
 
 view Peg(ring: Ring, braid: Braid, at: Int) {
@@ -45,8 +39,8 @@ view Peg(ring: Ring, braid: Braid, at: Int) {
     class.latest={play.round.last_turn()?.at == at}
     class.lifted={@is_selected and play.draft.preview is not none}
     data-side={@lock_owner?.name}
-    style.left="{50.0 + @place.x / 10.0}%"
-    style.top="{50.0 + @place.y / 10.0}%"
+    style.left="{drawing.percent(@place.x)}%"
+    style.top="{drawing.percent(@place.y)}%"
     aria-label={words.crossing(at, @way, @lock_owner is not none)}
     aria-pressed={@is_selected}
     disabled={not play.is_players_turn or not play.game.is_free(at)}

@@ -3,7 +3,7 @@
 import ./braid { Braid }
 import ./plait { Spot, ease, mix, pi }
 
-// Lengths are in the units of a drawing that's 1,000 wide, with the ring's center at 0, 0.
+// Lengths are in the units of drawing.stet, and the ring has the drawing's center.
 pub data Ring { radius: F64, row_gap: F64, crossing_length: F64, thickness: F64 }
 
 // The height is still in rows.

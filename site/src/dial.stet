@@ -1,9 +1,9 @@
 // The middle of the ring, where a turn is made.
 import icons { Icon }
-import ./board_view { MarkedRope }
 import ./braid { Way }
 import ./cord
 import ./play
+import ./rope_view { MarkedRope }
 import ./words
 
 pub view Dial() {

@@ -1,6 +1,7 @@
 // What's shown once every crossing is decided: the film, its captions and its controls.
 import icons { Icon }
 import ./braid { Braid }
+import ./drawing
 import ./film { Film }
 import ./play
 import ./playback
@@ -15,7 +16,7 @@ const notches = 20.0
 pub view Picture(film: Film) {
   live frame = film.frame(playback.time)
 
-  <svg class="cord" viewBox="-500 -500 1000 1000" role="img" aria-label="The cord, tightening">
+  <svg class="cord" viewBox={drawing.view_box()} role="img" aria-label="The cord, tightening">
     if not playback.is_waiting and @frame.focus is some(focus) {
       <circle class="focus" cx={focus.x} cy={focus.y} r="150" opacity={@frame.glow}/>
     }

@@ -1,17 +1,35 @@
 // Where the numbers and the marks' words go while looking back.
 import ./braid { Braid }
 import ./cord { Point, Ring }
+import ./drawing
 
-// These are past_board.css's smallest sizes, in the drawing's units when it's 280 pixels wide.
-const pixel = 1000.0 / 280.0
-const mark_size = 36.0 * pixel
-const number_size = 22.0 * pixel
-const decided_size = 18.0 * pixel
-const word_width = 40.0 * pixel
-const word_height = 13.25 * pixel
+// The sizes on a small cord, in pixels. past_board.stet hands them to its style sheet.
+pub const number_pixels = 22.0
+pub const decided_number_pixels = 18.0
+pub const word_font_pixels = 11.0
+pub const word_line_height = 1.2
 
 // From the middle of a mark to the near edge of its word.
-const reach = 14.0 * pixel
+pub const reach_pixels = 14.0
+
+// The larger mark, which is the dashed square, is this many times as wide as a number.
+pub const square_scale = 1.6
+
+// No style sets a word's width. This is room for the longest, "under", and its padding.
+const word_width_pixels = 40.0
+
+// The same sizes in the drawing's units, on the smallest cord. Those that are products are rounded
+// up.
+const smallest_cord_pixels = 280.0
+const pixel = drawing.width / smallest_cord_pixels
+const number_size = number_pixels * pixel
+const decided_size = decided_number_pixels * pixel
+const mark_size = (number_pixels * square_scale).ceil() * pixel
+const word_width = word_width_pixels * pixel
+const word_height = up_to_a_quarter(word_font_pixels * word_line_height) * pixel
+const reach = reach_pixels * pixel
+
+fn up_to_a_quarter(pixels: F64) -> F64 { (pixels * 4.0).ceil() / 4.0 }
 
 pub table Position | x: F64 | y: F64 {
   above            | 0.0    | -1.0
@@ -86,11 +104,11 @@ fn cost(
   crossings: [Point],
   in_the_way: [Box],
 ) -> (F64, F64, Int) {
-  drawing = Box { x: 0.0, y: 0.0, width: 1000.0, height: 1000.0 }
+  whole = Box { x: 0.0, y: 0.0, width: drawing.width, height: drawing.width }
   var boxes = List<Box>(), hidden = 0.0, strayed = 0.0, moved = 0
   for i, word in words {
     box = word_box(crossings[word.at], positions[i])
-    hidden += box.area_shared(box) - box.area_shared(drawing)
+    hidden += box.area_shared(box) - box.area_shared(whole)
     hidden += in_the_way.sum(other => box.area_shared(other))
     hidden += boxes.sum(other => box.area_shared(other))
     for other in words {

@@ -1,20 +1,31 @@
 // The cord as it stood just before a turn, with that turn and any better one marked on it.
 import icons { Icon }
-import ./board_view { MarkedRope }
 import ./cord { Ring }
+import ./drawing
 import ./game { Game, Turn }
 import ./labels { Position, Wanted }
 import ./review { Judged }
+import ./rope_view { MarkedRope }
 import ./words
 
 pub view PastBoard(judged: Judged) {
   live braid = judged.before.braid
   live ring = cord.ring_for(@braid.crossings.size)
 
-  <svg class="cord" viewBox="-500 -500 1000 1000" role="img" aria-label="The cord">
+  <svg class="cord" viewBox={drawing.view_box()} role="img" aria-label="The cord">
     <MarkedRope ring={@ring} braid={@braid} marked={judged.turn.at}/>
   </svg>
-  <div class="crossings" role="group" aria-label="Crossings">
+  <div
+    class="crossings"
+    role="group"
+    aria-label="Crossings"
+    style.--least-number="{labels.number_pixels}px"
+    style.--least-decided-number="{labels.decided_number_pixels}px"
+    style.--least-word-font="{labels.word_font_pixels}px"
+    style.--least-reach="{labels.reach_pixels}px"
+    style.--word-line-height="{labels.word_line_height}"
+    style.--square-scale="{labels.square_scale}"
+  >
     <Marks ring={@ring} judged={judged}/>
     for at in 0..@braid.crossings.size { <Number ring={@ring} game={judged.before} at={at}/> }
   </div>
@@ -29,8 +40,8 @@ view Number(ring: Ring, game: Game, at: Int) {
     class="number-tag"
     class.decided={@way is not none}
     data-side={if @is_locked { game.mover.other().name } else { none }}
-    style.left="{percent(@place.x)}%"
-    style.top="{percent(@place.y)}%"
+    style.left="{drawing.percent(@place.x)}%"
+    style.top="{drawing.percent(@place.y)}%"
     role="img"
     aria-label={words.crossing(at, @way, @is_locked)}
   >
@@ -62,14 +73,12 @@ view Marks(ring: Ring, judged: Judged) {
     place = cord.crossing_place(ring, @braid, mark.at)
     <span
       class="mark {mark.kind.name}"
-      style.left="{percent(place.x)}%"
-      style.top="{percent(place.y)}%"
+      style.left="{drawing.percent(place.x)}%"
+      style.top="{drawing.percent(place.y)}%"
       role="img"
       aria-label="Crossing {mark.at + 1}, {mark.kind.name}: {mark.word}"
     >
-      <b data-position={@positions[i].name}>{mark.word}</b>
+      <b data-usual={mark.kind.usual.name} data-position={@positions[i].name}>{mark.word}</b>
     </span>
   }
 }
-
-fn percent(length: F64) -> F64 { 50.0 + length / 10.0 }

@@ -1,4 +1,5 @@
-import ./cord { Point }
+import ./braid { Braid }
+import ./cord { Point, Ring }
 import ./rope
 
 // This goes inside an <svg>.
@@ -21,4 +22,11 @@ pub view Rope(points: List<Point>, thickness: F64, marked: List<Point> = []) {
       </g>
     }
   </g>
+}
+
+// The cord, with the deciding strand of one crossing in gold.
+pub view MarkedRope(ring: Ring, braid: Braid, marked: Int?) {
+  live strand = marked.map(at => cord.deciding_strand(ring, braid, at)) else []
+
+  <Rope points={cord.at_rest(ring, braid)} thickness={ring.thickness} marked={@strand}/>
 }

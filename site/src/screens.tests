@@ -347,6 +347,18 @@ fn side_of_word(tab: BrowserTab, name: Str) -> Text {
   if y < mark.y { "above" } else if y > mark.y + mark.height { "below" } else { "on it" }
 }
 
+test "on a large cord, a played turn's words are above their marks, and a better one's below" {
+  set_time_limit(120s)
+
+  tab = on_touch_screen(1280, 800, "222122", ["A friend", "A plain circle"])
+  decide_all(tab, "oouuoouoouu")
+  look_back(tab)
+  pick_turn(tab, 6)
+  expect side_of_word(tab, "Crossing 6, played: over") == "above"
+  pick_turn(tab, 8)
+  expect side_of_word(tab, "Crossing 10, better: lock") == "below"
+}
+
 test "on the smallest screen, a word leaves its usual side only if something is in the way" {
   set_time_limit(120s)
 
