@@ -27,7 +27,7 @@
 
 h2 { font-family: var(--font-heading) }
 
-.page { max-width: 76rem; margin: 0 auto; padding: 0.9rem 1.5rem 3rem }
+.page { max-width: 76rem; margin: 0 auto; padding: 0.9rem 0.6rem 3rem }
 
 .page > header { display: flex; align-items: center; gap: 0.5rem; margin-bottom: 0.75rem }
 
@@ -36,11 +36,9 @@ hgroup p { margin: 0 }
 
 h1 { margin: 0; font-size: clamp(1.15rem, 4.6vw, 1.8rem); font-weight: 500 }
 
-main {
-  display: grid;
-  grid-template: "stage players" auto "stage panel" 1fr / minmax(0, 1fr) 24rem;
-  gap: 1rem 2.5rem;
-}
+/* The page is one column, unless one of the three kinds of screen at the end of this file says
+   otherwise. A @media query asks about the screen, and "@container cord" about the cord's width. */
+main { display: grid; grid-template: "players" "stage" "panel" / minmax(0, 1fr); gap: 0.6rem }
 
 .stage {
   position: relative;
@@ -48,11 +46,14 @@ main {
   place-self: start center;
   width: min(100%, max(100dvh - 6rem, 22rem));
   aspect-ratio: 1;
-  container-type: inline-size;
+  container: cord / inline-size;
   user-select: none;
 }
 
 .panel { display: grid; grid-area: panel; grid-template-columns: minmax(0, 1fr); align-content: start; gap: 1rem }
+
+/* --above-list is how much of the list's top the cord covers, as the list scrolls under it. */
+.studying .panel { --above-list: 0px; display: flex; flex-direction: column }
 
 .cord {
   display: block;
@@ -65,7 +66,7 @@ main {
 .practice { position: absolute; top: 0.3rem; left: 0; margin: 0 }
 .practice b { display: block; padding: 0.1rem 0.6rem; border: 1px solid; border-radius: 1rem; color: var(--gold) }
 
-@container (width < 21rem) {
+@container cord (width < 21rem) {
   .practice { top: 0; font-size: 12px }
 }
 
@@ -89,14 +90,31 @@ main {
 .dial h2 { margin: 0; font-size: 5.6cqw; font-weight: 500; line-height: 1.1 }
 .dial p { margin: 0 }
 
-/* A small ring has no room for a past turn and its arrows, so they go under the cord. */
-.studying { --under-cord: 5.5rem }
-
-@container (width < 34rem) {
-  .studying .dial { position: static; height: var(--under-cord) }
+/* A small ring has no room for Look back's turn and arrows, so they go in a strip under the cord.
+   study_view.css lays out the strip, from the same width. */
+@container cord (width < 34rem) {
+  .studying :is(.dial, .panel) { --strip: 5.5rem }
+  .studying .dial { position: static; height: var(--strip) }
 }
 
-/* On a short screen the cord takes the whole height, and what would be in its ring goes beside it. */
+/* No screen is of more than one of these kinds, so their order doesn't matter. */
+
+/* A wide screen has the players and the panel beside the cord, which stays in view in Look back. */
+@media (width > 56rem) and (height >= 28rem) {
+  .page { padding-inline: 1.5rem }
+  main { grid-template: "stage players" auto "stage panel" 1fr / minmax(0, 1fr) 24rem; gap: 1rem 2.5rem }
+  .studying .stage { position: sticky; top: 0.5rem }
+}
+
+/* A tall screen has room to keep the cord above Look back's list as that scrolls. The column is just as
+   wide as the cord here, so the panel can measure the cord by it. */
+@media (width <= 56rem) and (max-aspect-ratio: 2 / 3) {
+  .studying { display: flex; flex-direction: column; container: cord / inline-size }
+  .studying .stage { position: sticky; top: 0; z-index: 1; background-color: var(--background) }
+  .studying .panel { --above-list: calc(100cqw + var(--strip, 0px)) }
+}
+
+/* A short screen gives the cord its whole height, if it's wide enough to have the dial beside it. */
 @media (height < 28rem) and (width >= 34rem) {
   .stage {
     --cord: min(100dvh, 100vw - 15rem);
@@ -105,28 +123,6 @@ main {
     margin-right: var(--beside);
   }
 
-  main .stage .dial { position: absolute; inset: 0 auto 0 100%; width: var(--beside); height: auto; font-size: 14px }
-}
-
-@media (max-width: 56rem), (height < 28rem) {
-  .page { padding-inline: 0.6rem }
-  main { grid-template: "players" "stage" "panel" / minmax(0, 1fr); gap: 0.6rem }
-}
-
-/* While looking back, the cord stays in view as the list scrolls, if there's room for both.
-   --above-list is how much of the list's top it covers. */
-.studying .panel { --above-list: 0px; display: flex; flex-direction: column }
-
-@media (width > 56rem) and (height >= 28rem) {
-  .studying .stage { position: sticky; top: 0.5rem }
-}
-
-@media (max-width: 56rem) and (max-aspect-ratio: 2 / 3) {
-  .studying { display: flex; flex-direction: column; container-type: inline-size }
-  .studying .panel { --above-list: 100cqw }
-  .studying .stage { position: sticky; top: 0; z-index: 1; background-color: var(--background) }
-
-  @container (width < 34rem) {
-    .studying .panel { --above-list: calc(100cqw + var(--under-cord)) }
-  }
+  /* That goes for Look back too, in place of the strip that so small a cord would get. */
+  .dial, .studying .dial { position: absolute; inset: 0 auto 0 100%; width: var(--beside); height: auto; font-size: 14px }
 }

@@ -56,7 +56,7 @@
 .mark b[data-usual="below"] { top: 100% }
 
 /* On a small cord, labels.stet finds room for each word. */
-@container (width < 27rem) {
+@container cord (width < 27rem) {
   .mark b[data-position] { --reach: calc(50% + max(4cqw, var(--least-reach))); inset: auto }
   .mark b[data-position="above"] { bottom: var(--reach) }
   .mark b[data-position="below"] { top: var(--reach) }

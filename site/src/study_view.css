@@ -18,8 +18,8 @@
 .stepper { display: flex; align-items: center; justify-content: center; gap: 1.5cqw }
 .stepper h2 { min-width: 3.4em; white-space: nowrap }
 
-/* Outside the ring, there's a button on each side of the words. */
-@container (width < 34rem) {
+/* Below this width, style.css takes them out of the ring, and there's a button on each side of the words. */
+@container cord (width < 34rem) {
   .past-turn { position: relative; align-content: center; gap: 0.1rem; padding: 0 3rem }
   .stepper h2 { font-size: 1.1rem }
   .stepper button { position: absolute; top: 50%; translate: 0 -50% }
