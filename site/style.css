@@ -53,7 +53,7 @@ main { display: grid; grid-template: "players" "stage" "panel" / minmax(0, 1fr);
 .panel { display: grid; grid-area: panel; grid-template-columns: minmax(0, 1fr); align-content: start; gap: 1rem }
 
 /* --above-list is how much of the list's top the cord covers, as the list scrolls under it. */
-.studying .panel { --above-list: 0px; display: flex; flex-direction: column }
+.looking-back .panel { --above-list: 0px; display: flex; flex-direction: column }
 
 .cord {
   display: block;
@@ -91,10 +91,10 @@ main { display: grid; grid-template: "players" "stage" "panel" / minmax(0, 1fr);
 .dial p { margin: 0 }
 
 /* A small ring has no room for Look back's turn and arrows, so they go in a strip under the cord.
-   study_view.css lays out the strip, from the same width. */
+   look_back_view.css lays out the strip, from the same width. */
 @container cord (width < 34rem) {
-  .studying :is(.dial, .panel) { --strip: 5.5rem }
-  .studying .dial { position: static; height: var(--strip) }
+  .looking-back :is(.dial, .panel) { --strip: 5.5rem }
+  .looking-back .dial { position: static; height: var(--strip) }
 }
 
 /* No screen is of more than one of these kinds, so their order doesn't matter. */
@@ -103,15 +103,15 @@ main { display: grid; grid-template: "players" "stage" "panel" / minmax(0, 1fr);
 @media (width > 56rem) and (height >= 28rem) {
   .page { padding-inline: 1.5rem }
   main { grid-template: "stage players" auto "stage panel" 1fr / minmax(0, 1fr) 24rem; gap: 1rem 2.5rem }
-  .studying .stage { position: sticky; top: 0.5rem }
+  .looking-back .stage { position: sticky; top: 0.5rem }
 }
 
 /* A tall screen has room to keep the cord above Look back's list as that scrolls. The column is just as
    wide as the cord here, so the panel can measure the cord by it. */
 @media (width <= 56rem) and (max-aspect-ratio: 2 / 3) {
-  .studying { display: flex; flex-direction: column; container: cord / inline-size }
-  .studying .stage { position: sticky; top: 0; z-index: 1; background-color: var(--background) }
-  .studying .panel { --above-list: calc(100cqw + var(--strip, 0px)) }
+  .looking-back { display: flex; flex-direction: column; container: cord / inline-size }
+  .looking-back .stage { position: sticky; top: 0; z-index: 1; background-color: var(--background) }
+  .looking-back .panel { --above-list: calc(100cqw + var(--strip, 0px)) }
 }
 
 /* A short screen gives the cord its whole height, if it's wide enough to have the dial beside it. */
@@ -124,5 +124,5 @@ main { display: grid; grid-template: "players" "stage" "panel" / minmax(0, 1fr);
   }
 
   /* That goes for Look back too, in place of the strip that so small a cord would get. */
-  .dial, .studying .dial { position: absolute; inset: 0 auto 0 100%; width: var(--beside); height: auto; font-size: 14px }
+  .dial, .looking-back .dial { position: absolute; inset: 0 auto 0 100%; width: var(--beside); height: auto; font-size: 14px }
 }

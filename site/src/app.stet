@@ -7,13 +7,13 @@ import ./dial { Dial }
 import ./film_view { Caption, Controls, Picture }
 import ./help { Help }
 import ./keys
+import ./look_back
+import ./look_back_board { LookBackBoard }
+import ./look_back_view { PickedTurn, Summary }
 import ./new_game { NewGame }
-import ./past_board { PastBoard }
 import ./play
 import ./playback
 import ./players { Players }
-import ./study
-import ./study_view { PastTurn, Summary }
 import ./turns_view { Turns }
 import ./working_view { Working }
 
@@ -35,14 +35,14 @@ view Page() {
       </button>
       <button on.click={@popup = Popup.new_game}>"New game"</button>
     </header>
-    <main class.studying={study.is_open}>
-      <Players game={study.game_shown}/>
+    <main class.looking-back={look_back.is_open}>
+      <Players game={look_back.game_shown}/>
       <Stage/>
       <div class="panel">
-        if study.opened is some(review) {
+        if look_back.opened is some(review) {
           <Summary review={review}/>
           <Turns/>
-          <Working game={study.game_shown}/>
+          <Working game={look_back.game_shown}/>
         } else {
           if play.game.is_over() { <Controls/> } else { <Aids/> }
           <Working game={play.game}/>
@@ -69,8 +69,8 @@ view Title() {
 
 view Stage() {
   <div id="stage" class="stage">
-    if study.judged is some(judged) {
-      <PastBoard judged={judged}/>
+    if look_back.judged is some(judged) {
+      <LookBackBoard judged={judged}/>
     } else if playback.reel is some(film) {
       <Picture film={film}/>
     } else {
@@ -80,8 +80,8 @@ view Stage() {
       if play.round.is_practice() { <b>"Practice"</b> }
     </p>
     <div class="dial" aria-live="polite">
-      if study.judged is some(judged) {
-        <PastTurn judged={judged}/>
+      if look_back.judged is some(judged) {
+        <PickedTurn judged={judged}/>
       } else if playback.reel is some(film) {
         <Caption film={film}/>
       } else {

@@ -3,11 +3,11 @@ import icons { Icon }
 import ./braid { Braid }
 import ./drawing
 import ./film { Film }
+import ./look_back
 import ./play
 import ./playback
 import ./record
 import ./rope_view { Rope }
-import ./study
 import ./words
 
 // The slider stops at this many places in each step.
@@ -96,8 +96,8 @@ pub view Controls() {
         "Swap sides"
       </button>
     </div>
-    if study.can_open {
-      <button id="look-back" on.click={study.open()}>
+    if look_back.can_open {
+      <button id="look-back" on.click={look_back.open()}>
         <Icon name={icons.history}/>"Look back"
       </button>
     }

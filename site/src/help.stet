@@ -51,7 +51,7 @@ pub view Help(on.close) {
       <summary>"Keys"</summary>
       <shortcuts.Sheet commands={keys.commands}/>
       <h3>"While looking back"</h3>
-      <shortcuts.Sheet commands={keys.study_commands}/>
+      <shortcuts.Sheet commands={keys.look_back_commands}/>
     </details>
     <footer><button class="primary" on.click={on.close()}>"Back to the cord"</button></footer>
   </dialog.Dialog>

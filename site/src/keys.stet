@@ -1,8 +1,8 @@
 // Playing from the keyboard.
 import widgets/shortcuts { Command }
+import ./look_back
 import ./play
 import ./playback
-import ./study
 
 pub type Key =
   | next
@@ -30,15 +30,15 @@ pub const commands: List<Command<Key>> = [
   Command { id: Key.skip, label: "Skip to the verdict", keys: "s" },
 ]
 
-pub const study_commands: List<Command<Key>> = [
+pub const look_back_commands: List<Command<Key>> = [
   Command { id: Key.next_turn, label: "Next turn", keys: "right" },
   Command { id: Key.previous_turn, label: "Previous turn", keys: "left" },
   Command { id: Key.stop_looking, label: "Back to the verdict", keys: "escape" },
 ]
 
 // While the film is showing, the arrows are left to its slider.
-pub live available = if study.is_open {
-  study_commands
+pub live available = if look_back.is_open {
+  look_back_commands
 } else {
   commands.filter(command => (command.id == :skip) == play.game.is_over())
 }
@@ -54,8 +54,8 @@ pub fn run(key: Key) {
     :hint => play.ask_for_hint()
     :take_back => play.undo_turn()
     :skip => playback.jump_to(playback.length)
-    :next_turn => study.pick(study.picked + 1)
-    :previous_turn => study.pick(study.picked - 1)
-    :stop_looking => study.close()
+    :next_turn => look_back.pick(look_back.picked + 1)
+    :previous_turn => look_back.pick(look_back.picked - 1)
+    :stop_looking => look_back.close()
   }
 }

@@ -1,6 +1,6 @@
 import test_tabs { BrowserTab, css, open_tab, role }
 import ./steps {
-  decide, decide_all, dial_lines, friends, hint_shown, listed, look_back, open_count,
+  decide, decide_all, dial_lines, friends, hint_shown, listed, open_count, skip_and_look_back,
 }
 
 with test_tabs
@@ -66,7 +66,7 @@ test "keys pressed in the rules don't reach the board" {
 test "the rules describe looking back and its keys, and closing them doesn't end it" {
   tab = friends("313")
   decide_all(tab, "oououoo")
-  look_back(tab)
+  skip_and_look_back(tab)
   tab.click("How to play")
   tab.click("Keys")
   for words in [

@@ -3,7 +3,7 @@ import ./braid { Braid }
 import ./cord { Point, Ring }
 import ./drawing
 
-// The sizes on a small cord, in pixels. past_board.stet hands them to its style sheet.
+// The sizes on a small cord, in pixels. look_back_board.stet hands them to its style sheet.
 pub const number_pixels = 22.0
 pub const decided_number_pixels = 18.0
 pub const word_font_pixels = 11.0

@@ -1,8 +1,9 @@
 // Switching between Gentle and Sharp in the middle of a game.
 import test_tabs { BrowserTab, css, open_tab, role, wait }
 import ./steps {
-  ask_for_hint, decide, dial_lines, friends, hint_shown, listed, lock, look_back, open_board,
-  open_count, opening, pick_turn, play_out_carelessly, play_well, reported_turn, score, slips, win,
+  ask_for_hint, decide, dial_lines, friends, hint_shown, listed, lock, open_board, open_count,
+  opening, pick_turn, play_out_carelessly, play_well, reported_turn, score, skip_and_look_back,
+  slips, win,
 }
 
 with test_tabs
@@ -128,7 +129,7 @@ test "switched to Sharp with seven crossings left, the page makes no more slips"
   expect open_count(tab) == 7
   tab.click("Sharp")
   play_out_carelessly(tab)
-  look_back(tab)
+  skip_and_look_back(tab)
   expect listed(tab).size == 11
   expect not slips(tab).any(slip => slip.cut(':').0 is "6" | "8" | "10")
 }
@@ -143,7 +144,7 @@ test "a slip that Gentle made survives a switch to Sharp, through reloads and pr
   expect listed(tab) == turns and marked(tab) == "Sharp"
 
   play_out_carelessly(tab)
-  look_back(tab)
+  skip_and_look_back(tab)
   expect slips(tab).any(slip => slip.starts_with("2:"))
   pick_turn(tab, 3)
   tab.click("Play from here")

@@ -1,8 +1,8 @@
 // Playing on from a turn of a finished game.
 import test_tabs { BrowserTab, css, open_tab, wait }
 import ./steps {
-  decide, decide_all, dial_lines, follow_hints, friends, listed, lock, look_back, open_board,
-  open_count, opening, pick_turn, play_out_carelessly, slips, summary, win,
+  decide, decide_all, dial_lines, follow_hints, friends, listed, lock, open_board, open_count,
+  opening, pick_turn, play_out_carelessly, skip_and_look_back, slips, summary, win,
 }
 
 with test_tabs
@@ -25,7 +25,7 @@ fn put_over(tab: BrowserTab, crossings: [Int]) {
 fn after_the_trefoil() -> BrowserTab {
   tab = friends("313")
   decide_all(tab, "oououoo")
-  look_back(tab)
+  skip_and_look_back(tab)
   expect not is_practice(tab)
   play_from(tab, 3)
   tab
@@ -40,7 +40,7 @@ test "practice keeps the earlier turns and their locks" {
     decide(tab, crossing, way)
   }
 
-  look_back(tab)
+  skip_and_look_back(tab)
   play_from(tab, 2)
   expect is_practice(tab) and dial_lines(tab)[0] == "Circle’s turn"
   expect listed(tab) == ["1. Knot put crossing 3 under, and locked crossing 5."]
@@ -90,7 +90,7 @@ test "against the page, neither losing nor winning at practice changes the score
   tab = open_board("313", ["Sharp"])
   decide(tab, 1, "Over")
   play_out_carelessly(tab)
-  look_back(tab)
+  skip_and_look_back(tab)
   expect summary(tab) == "You lost it at turn 1." and slips(tab) == ["1: put crossing 4 over."]
   expect score_and_knots(tab) == ["Against the page: 0 won, 1 lost"]
 
@@ -103,7 +103,7 @@ test "against the page, neither losing nor winning at practice changes the score
   play_out_carelessly(tab)
   expect score_and_knots(tab) == ["Against the page: 0 won, 1 lost"]
 
-  look_back(tab)
+  skip_and_look_back(tab)
   play_from(tab, 1)
   tab.reload()
   follow_hints(tab)

@@ -1,4 +1,4 @@
-// Where a finished game was won and lost.
+// Where a finished game was won and lost. A Review is the findings that Look back shows.
 import ./game { Game, Side, Turn }
 import ./outlook
 import ./round { Round }

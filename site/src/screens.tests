@@ -11,8 +11,8 @@ import ./samples { random_turn }
 import ./saved_game { SavedGame }
 import ./setup { Setup }
 import ./steps {
-  decide, decide_all, dial_lines, enter, friends, listed, look_back, on_touch_screen, open_board,
-  pick_turn, play_out_carelessly,
+  decide, decide_all, dial_lines, enter, friends, listed, on_touch_screen, open_board, pick_turn,
+  play_out_carelessly, skip_and_look_back,
 }
 
 with test_tabs
@@ -61,7 +61,7 @@ test "on a phone, the whole cord fits under the buttons, and stays put when they
 fn practice_from_turn_two(width: Int, height: Int) -> BrowserTab {
   tab = on_touch_screen(width, height, "222122", ["A friend"])
   decide_all(tab, "ooooooooooo")
-  look_back(tab)
+  skip_and_look_back(tab)
   pick_turn(tab, 2)
   tab.tap("Play from here")
   tab
@@ -99,7 +99,7 @@ test "on a phone, Play from here stays in reach, and practice starts with the co
   tab = friends("222122")
   tab.resize(width, height)
   decide_all(tab, "ooooooooooo")
-  look_back(tab)
+  skip_and_look_back(tab)
   for number in [11, 1, 8] {
     pick_turn(tab, number)
     button = tab.bounding_box("Play from here")
@@ -182,7 +182,7 @@ test "the screen settles the cord's width, and where Look back's arrows and list
   tab = friends("313")
   tab.resize(width, height)
   decide_all(tab, "oououoo")
-  look_back(tab)
+  skip_and_look_back(tab)
   drawing = tab.bounding_box(css(".cord"))
   expect drawing.width.round() == cord_width
   for arrow in ["Previous turn", "Next turn"] {
@@ -198,7 +198,7 @@ test "on a phone, each turn can be stepped to and read, and nothing covers a num
   tab = open_board("222122", ["A friend", "A plain circle"])
   tab.resize(360, 640)
   decide_all(tab, "oouuoouoouu")
-  look_back(tab)
+  skip_and_look_back(tab)
 
   // Picking from the foot of the list scrolls the page, and the cord has to stay in view.
   pick_turn(tab, 11)
@@ -226,7 +226,7 @@ test "on a phone, the arrows hide neither word on a crossing that has both marks
   tab = on_touch_screen(each(360, 390, 430), 640, "2122", ["A friend"])
   for crossing in [1, 2, 4, 5, 6, 7] { decide(tab, crossing, "Over") }
   decide(tab, 3, "Under")
-  look_back(tab)
+  skip_and_look_back(tab)
   expect dial_lines(tab)[0] == "Turn 7" and tab.texts(css(".mark b")) == ["under", "over"]
   buttons = tab.bounding_boxes(css(".dial button"))
   for box in tab.bounding_boxes(css(".mark, .mark b")) {
@@ -245,7 +245,7 @@ fn look_back_at_random(width: Int, height: Int, board: Braid, seed: Int) -> Brow
   tab.store(:session, "game", json.encode(SavedGame(round)))
   tab.reload()
   enter(tab, round.game.turns()[rng.below(2)])
-  look_back(tab)
+  skip_and_look_back(tab)
   tab
 }
 
@@ -287,7 +287,7 @@ test "the arrows are clear of every board's cord, and of wherever a mark or its 
   (width, height) = each(screens)
   tab = on_touch_screen(width, height, "313", ["A friend"])
   decide_all(tab, "oououoo")
-  look_back(tab)
+  skip_and_look_back(tab)
   (mark, word) = (tab.bounding_box(css(".mark.better")), tab.bounding_box(css(".mark.better b")))
   drawing = tab.bounding_box(css(".cord"))
   for arrow in tab.bounding_boxes(css(".dial button")) {
@@ -352,7 +352,7 @@ test "on a large cord, a played turn's words are above their marks, and a better
 
   tab = on_touch_screen(1280, 800, "222122", ["A friend", "A plain circle"])
   decide_all(tab, "oouuoouoouu")
-  look_back(tab)
+  skip_and_look_back(tab)
   pick_turn(tab, 6)
   expect side_of_word(tab, "Crossing 6, played: over") == "above"
   pick_turn(tab, 8)
@@ -364,7 +364,7 @@ test "on the smallest screen, a word leaves its usual side only if something is 
 
   tab = on_touch_screen(320, 568, "222122", ["A friend", "A plain circle"])
   decide_all(tab, "oouuoouoouu")
-  look_back(tab)
+  skip_and_look_back(tab)
   pick_turn(tab, 6)
   expect side_of_word(tab, "Crossing 6, played: over") == "below"
   pick_turn(tab, 8)

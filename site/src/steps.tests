@@ -114,7 +114,7 @@ pub fn open_count(tab: BrowserTab) -> Int { tab.count(css(".peg:not(.decided)"))
 
 pub fn listed(tab: BrowserTab) -> List<Text> { tab.texts(css(".turns li")) }
 
-pub fn look_back(tab: BrowserTab) {
+pub fn skip_and_look_back(tab: BrowserTab) {
   tab.click("Skip")
   tab.click("Look back")
 }

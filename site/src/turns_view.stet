@@ -1,8 +1,8 @@
 // The list of the game's turns.
 import icons { Icon }
 import ./game { Turn }
+import ./look_back
 import ./play
-import ./study
 import ./words
 
 pub view Turns() {
@@ -12,8 +12,12 @@ pub view Turns() {
     <ol>
       for at, turn in play.round.turns key at {
         <li data-side={play.round.setup.mover_at(at).name}>
-          if study.opened?.turns.get(at) is some(judged) {
-            <button class="turn plain" aria-current={study.picked == at} on.click={study.pick(at)}>
+          if look_back.opened?.turns.get(at) is some(judged) {
+            <button
+              class="turn plain"
+              aria-current={look_back.picked == at}
+              on.click={look_back.pick(at)}
+            >
               <Played at={at} turn={turn}/>
               if judged.better is some(better) {
                 <span class="slip"><Icon name={icons.triangle_alert}/>" {words.slip(better)}"</span>

@@ -14,13 +14,13 @@
 }
 
 /* The buttons stay put from one turn to the next, however many lines are under them. */
-.past-turn { display: grid; flex: 1; align-content: start; gap: inherit; width: 100%; min-height: 0; padding-top: 8cqw }
+.picked-turn { display: grid; flex: 1; align-content: start; gap: inherit; width: 100%; min-height: 0; padding-top: 8cqw }
 .stepper { display: flex; align-items: center; justify-content: center; gap: 1.5cqw }
 .stepper h2 { min-width: 3.4em; white-space: nowrap }
 
 /* Below this width, style.css takes them out of the ring, and there's a button on each side of the words. */
 @container cord (width < 34rem) {
-  .past-turn { position: relative; align-content: center; gap: 0.1rem; padding: 0 3rem }
+  .picked-turn { position: relative; align-content: center; gap: 0.1rem; padding: 0 3rem }
   .stepper h2 { font-size: 1.1rem }
   .stepper button { position: absolute; top: 50%; translate: 0 -50% }
   .stepper button:first-child { left: 0 }

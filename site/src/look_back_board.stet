@@ -1,4 +1,4 @@
-// The cord as it stood just before a turn, with that turn and any better one marked on it.
+// Look back's cord, as it stood just before a turn, with that turn and any better one marked on it.
 import icons { Icon }
 import ./cord { Ring }
 import ./drawing
@@ -8,7 +8,7 @@ import ./review { Judged }
 import ./rope_view { MarkedRope }
 import ./words
 
-pub view PastBoard(judged: Judged) {
+pub view LookBackBoard(judged: Judged) {
   live braid = judged.before.braid
   live ring = cord.ring_for(@braid.crossings.size)
 

@@ -1,4 +1,5 @@
-// Looking back at a finished game. The game itself stays as it is.
+// Look back's state: whether it's open, and which turn is picked. The finished game stays as it is,
+// and review.stet judges its turns.
 import ./play
 import ./playback
 import ./review { Review }

@@ -1,7 +1,7 @@
 import test_tabs { BrowserTab, css, role, wait }
 import ./steps {
-  decide, decide_all, dial_lines, friends, listed, lock, look_back, open_board, pick_turn,
-  play_out_carelessly, slips, summary,
+  decide, decide_all, dial_lines, friends, listed, lock, open_board, pick_turn, play_out_carelessly,
+  skip_and_look_back, slips, summary,
 }
 
 with test_tabs
@@ -39,7 +39,7 @@ test "nothing is judged until the verdict has been shown" {
 
 test "it opens where the game was lost, and marks both players' slips" {
   tab = lost_at_four()
-  look_back(tab)
+  skip_and_look_back(tab)
   expect summary(tab) == "Circle lost it at turn 4."
   expect crossings(tab) == ["1, over", "2, over", "3, under", "4", "5", "6", "7"]
   expect tab.texts(css(".bead")) == ["+1", "+1", "−1", "4", "5", "6", "7"]
@@ -57,7 +57,7 @@ test "it opens where the game was lost, and marks both players' slips" {
 
 test "the arrows move one turn and stop at the ends, and Escape leaves" {
   tab = lost_at_four()
-  look_back(tab)
+  skip_and_look_back(tab)
   for _ in 0..5 { tab.press("left") }
   expect dial_lines(tab)[0] == "Turn 1" and tab.is_disabled("Previous turn")
   expect crossings(tab) == ["1", "2", "3", "4", "5", "6", "7"]
@@ -81,7 +81,7 @@ test "locks count, and show as they stood" {
     decide(tab, crossing, way)
   }
 
-  look_back(tab)
+  skip_and_look_back(tab)
   expect summary(tab) == "Circle lost it at turn 4."
   expect slips(tab) == ["1: put crossing 3 over.", "4: lock crossing 2 and put crossing 5 under."]
   expect marks(tab)
@@ -100,7 +100,7 @@ test "locks count, and show as they stood" {
 test "with no slips, it opens at the first turn" {
   tab = friends("313")
   for crossing in [4, 1, 2, 3, 5, 6, 7] { decide(tab, crossing, "Over") }
-  look_back(tab)
+  skip_and_look_back(tab)
   expect summary(tab) == "Circle never had a forced win."
   expect slips(tab) == [] and dial_lines(tab)[0] == "Turn 1"
 }
@@ -108,7 +108,7 @@ test "with no slips, it opens at the first turn" {
 test "on the largest board, slips are found from the first turn to the last" {
   tab = open_board("222122", ["A friend", "A plain circle"])
   decide_all(tab, "oouuoouoouu")
-  look_back(tab)
+  skip_and_look_back(tab)
   expect summary(tab) == "Circle lost it at turn 11."
   expect slips(tab) == [
     "1: put crossing 7 over.",
@@ -122,13 +122,13 @@ test "on the largest board, slips are found from the first turn to the last" {
 test "against the page, the summary says You" {
   tab = open_board("313", ["Sharp", "Your opponent"])
   play_out_carelessly(tab)
-  look_back(tab)
+  skip_and_look_back(tab)
   expect summary(tab) == "You never had a forced win."
 }
 
 test "nothing can be decided, locked or saved while looking back" {
   tab = lost_at_four()
-  look_back(tab)
+  skip_and_look_back(tab)
   (screen, saved) = (tab.screen(), tab.stored(:local, "record"))
   for key in "o u l h z s".words() { tab.press(key) }
   tab.click(css(".number-tag", text: "5"))
@@ -147,7 +147,7 @@ test "it goes back to the verdict, even if the film had been set going again" {
 
 test "a new game ends the look back, and the next one waits for its own verdict" {
   tab = lost_at_four()
-  look_back(tab)
+  skip_and_look_back(tab)
   tab.click("New game")
   tab.click("Lay out the cord")
   expect dial_lines(tab)[0] == "Knot’s turn" and listed(tab) == []
@@ -160,7 +160,7 @@ test "nothing that's pressed at random breaks the look back, or the practice aft
 
   tab = lost_at_four()
   tab.set_frame_rate(4)
-  look_back(tab)
+  skip_and_look_back(tab)
   if each(false, true) { tab.click("Play from here") }
   tab.run_random_steps(30)
 }
