@@ -5,7 +5,7 @@ import ./words
 
 pub view Aids() {
   <div class="aids">
-    <button disabled={not play.can_undo} on.click={play.undo_turn()}>
+    <button disabled={not play.can_take_back} on.click={play.take_back()}>
       <Icon name={icons.undo_2}/>
       "Take back"
     </button>
@@ -14,7 +14,7 @@ pub view Aids() {
       "Hint"
     </button>
     <p role="status">
-      if play.hint is some(hint) { {words.hint(hint, play.can_undo)} }
+      if play.hint is some(hint) { {words.hint(hint, play.can_take_back)} }
     </p>
   </div>
 }

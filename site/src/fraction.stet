@@ -45,10 +45,10 @@ pub spec fn determinant(braid: Braid) -> Int {
 }
 
 // A crossing at most doubles a weight, so with this many the sums fit in an Int.
-pub const most_crossings = 60
+pub const most_summed_crossings = 60
 
 pub fn of(braid: Braid) -> Fraction {
-  require braid.crossings.size <= most_crossings
+  require braid.crossings.size <= most_summed_crossings
   claim never panics
   claim result.top.abs() == determinant(braid)
   claim result.bottom >= 0
@@ -71,7 +71,7 @@ pub fn of(braid: Braid) -> Fraction {
 }
 
 pub fn is_knotted(braid: Braid) -> Bool {
-  require braid.crossings.size <= most_crossings
+  require braid.crossings.size <= most_summed_crossings
   claim result == (determinant(braid) != 1)
 
   of(braid).top.abs() != 1

@@ -43,7 +43,7 @@ pub type Game {
 }
   // The fraction test only speaks of a single loop.
   claim @braid.is_one_loop()
-  claim @braid.crossings.size <= fraction.most_crossings
+  claim @braid.crossings.size <= fraction.most_summed_crossings
   // A lock is on an undecided crossing, and never leaves the mover without one to play.
   claim if @locked is some(at) {
     0 <= at < @braid.crossings.size and @braid.crossings[at].is_open() and @braid.open_count() >= 2
@@ -53,7 +53,7 @@ pub type Game {
 
 // Returns none unless the board is a single loop.
 pub fn Game.start(board: Braid, first: Side) -> Game? {
-  require board.crossings.size <= fraction.most_crossings
+  require board.crossings.size <= fraction.most_summed_crossings
   claim (result is none) == (not board.is_one_loop())
   claim if result is some(game) { game.braid == board and game.mover == first }
   claim if result is some(game) { game.locked is none }
@@ -138,7 +138,7 @@ pub fn Game.after(self, turn: Turn) -> Game {
 }
 
 // Every turn that the rules allow, with those that keep the lock first.
-pub fn Game.turns(self) -> List<Turn> {
+pub fn Game.legal_turns(self) -> List<Turn> {
   claim result.is_empty() == @is_over()
   claim are_in_order(result)
   claim every turn in result { @allows(turn) }

@@ -46,6 +46,6 @@ test "with two crossings left, it's too late to lock" {
 
 test "each turn is listed once" {
   // There are four crossings and two ways, and then no lock or one of the three others.
-  expect figure_eight().turns().size == 4 * 2 * 4
-  expect played([:over, :over]).turns().size == 4
+  expect figure_eight().legal_turns().size == 4 * 2 * 4
+  expect played([:over, :over]).legal_turns().size == 4
 }

@@ -52,7 +52,7 @@ pub fn run(key: Key) {
     :lock => play.toggle_lock()
     :let_go => play.let_go()
     :hint => play.ask_for_hint()
-    :take_back => play.undo_turn()
+    :take_back => play.take_back()
     :skip => playback.jump_to(playback.length)
     :next_turn => look_back.pick(look_back.picked + 1)
     :previous_turn => look_back.pick(look_back.picked - 1)

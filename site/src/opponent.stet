@@ -15,7 +15,7 @@ pub table Skill | foresight: Int {
 
 // The seed settles which of several equally good turns is played.
 pub fn choose(game: Game, skill: Skill, seed: Int) -> Turn {
-  require not game.is_over() and game.braid.crossings.size <= outlook.most_crossings
+  require not game.is_over() and game.braid.crossings.size <= outlook.most_searched_crossings
   claim terminates
   claim never panics except ["deep recursion"]
   claim game.allows(result)
@@ -34,7 +34,7 @@ pub fn choose(game: Game, skill: Skill, seed: Int) -> Turn {
 pub type Hint = lost | play(Turn)
 
 pub fn hint(game: Game) -> Hint {
-  require not game.is_over() and game.braid.crossings.size <= outlook.most_crossings
+  require not game.is_over() and game.braid.crossings.size <= outlook.most_searched_crossings
   claim terminates
   claim never panics except ["deep recursion"]
   claim if result is :play(turn) { solver.is_best(game, turn) }
@@ -45,9 +45,9 @@ pub fn hint(game: Game) -> Hint {
 }
 
 fn by_preference(game: Game, skill: Skill, seed: Int) -> List<Turn> {
-  claim is_permutation(result, game.turns())
+  claim is_permutation(result, game.legal_turns())
 
-  var turns = game.turns(), rng = random.new(seed)
+  var turns = game.legal_turns(), rng = random.new(seed)
   rng.shuffle(edit turns)
   odds = if skill == :sharp { odds_of_choices(game) } else { Map() }
 
@@ -63,7 +63,7 @@ fn by_preference(game: Game, skill: Skill, seed: Int) -> List<Turn> {
 
 // For each choice that the mover has, how many of the endings that follow it they would win.
 fn odds_of_choices(game: Game) -> Map<(Int, Way), Int> {
-  Map.of(game.turns().filter(turn => turn.lock is none), turn => {
+  Map.of(game.legal_turns().filter(turn => turn.lock is none), turn => {
     var braid = copy game.after(turn).braid
     ((turn.at, turn.way), endings_won(edit braid, game.mover))
   })
@@ -71,7 +71,7 @@ fn odds_of_choices(game: Game) -> Map<(Int, Way), Int> {
 
 // Tries both ways at each undecided crossing, and leaves the braid as it was.
 fn endings_won(edit braid: Braid, side: Side) -> Int {
-  require braid.crossings.size <= fraction.most_crossings
+  require braid.crossings.size <= fraction.most_summed_crossings
   claim 0 <= result <= 1 << braid.open_count()
   claim braid == old braid
   claim terminates

@@ -7,7 +7,7 @@ fn beats_every_defense(game: Game, skill: Skill, seed: Int) -> Bool {
   if game.winner() is some(winner) { return winner == game.mover }
   next = game.after(choose(game, skill, seed))
   if next.winner() is some(winner) { return winner == game.mover }
-  next.turns().all(reply => beats_every_defense(next.after(reply), skill, seed))
+  next.legal_turns().all(reply => beats_every_defense(next.after(reply), skill, seed))
 }
 
 test "from a won position, the page wins against every defense" {

@@ -3,9 +3,10 @@
 // Locks make a dozen positions out of each cord. Settling them all at once, with a bit for each, is
 // what lets a search reach the first turn of the largest board.
 
-pub const most_crossings = 11
+// The largest board that's dealt. A set of locks has no bits for more.
+pub const most_searched_crossings = 11
 
-pub type Place = Int where 0 <= it < most_crossings
+pub type Place = Int where 0 <= it < most_searched_crossings
 
 // A set of locks, with a bit for each crossing, and one more that stands for no lock at all.
 pub type Locks = u16 where it <= 0xfff
@@ -88,7 +89,7 @@ pub fn Outlook.add_choice(edit self, at: Place, next: Outlook, lockable: Locks) 
 pub spec fn choice_wins(state: LockState, at: Place, next: Outlook, lockable: Locks) -> Bool {
   if state.locked == at { return false }
   if not next.wins(state.after(none)) { return true }
-  state.mover_has_lock and any lock in 0..most_crossings {
+  state.mover_has_lock and any lock in 0..most_searched_crossings {
     has(lockable, lock) and state.locked != lock and not next.wins(state.after(lock))
   }
 }
@@ -101,7 +102,7 @@ fn stopping(at: Place, if_kept: Locks, winning: Locks) -> Locks {
     has(result, locked)
       == (locked == at
         or not (has(if_kept, none)
-          or any lock in 0..most_crossings { has(winning, lock) and locked != lock }))
+          or any lock in 0..most_searched_crossings { has(winning, lock) and locked != lock }))
   }
 
   if has(if_kept, none) { return only(at) }

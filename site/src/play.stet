@@ -26,7 +26,7 @@ pub live game = @round.game
 pub live board = @round.board
 pub live is_pages_turn = @round.is_pages_turn()
 pub live is_players_turn = @round.is_players_turn()
-pub live can_undo = @round.can_take_back()
+pub live can_take_back = @round.can_take_back()
 
 pub fn deal_again(setup: Setup) {
   start_game(Round(deal.pick(setup.size, @board, deal.roll()), setup))
@@ -118,8 +118,8 @@ fn clear_draft_and_hint() {
   @hint = none
 }
 
-pub fn undo_turn() {
-  if not @can_undo { return }
+pub fn take_back() {
+  if not @can_take_back { return }
   keeping.update_game(@round.taken_back())
   clear_draft_and_hint()
 }

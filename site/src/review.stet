@@ -50,7 +50,7 @@ pub fn Review.new(round: Round) -> Review {
 }
 
 fn judge(before: Game, turn: Turn) -> Judged {
-  require before.allows(turn) and before.braid.crossings.size <= outlook.most_crossings
+  require before.allows(turn) and before.braid.crossings.size <= outlook.most_searched_crossings
   claim result.before == before and result.turn == turn and is_judged_rightly(result)
 
   was_winning = not solver.can_win(before.after(turn))

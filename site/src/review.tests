@@ -29,7 +29,7 @@ test findings {
 
 // The ticket's order, which is written out so that it doesn't depend on the list of turns.
 fn best_by_model(game: Game) -> Turn? {
-  in_order = game.turns().sorted_by(turn => (turn.lock else -1, turn.at, turn.way != :over))
+  in_order = game.legal_turns().sorted_by(turn => (turn.lock else -1, turn.at, turn.way != :over))
   in_order.first_where(turn => not model.mover_wins(game.after(turn)))
 }
 

@@ -19,16 +19,16 @@ data Run { level: Int, from: Int, to: Int }
 // `marked` is a stretch of the same rope that's to have another color.
 pub fn layers(outline: [Point], thickness: F64, marked: [Point] = []) -> List<Layer> {
   points = evenly_spaced(outline, thickness / 4.0)
-  labels = points.map(point => label(point.x, point.y))
+  written = points.map(point => coordinates(point.x, point.y))
   var found = List.filled_by(2 * top_level + 1, i => {
     Layer { level: i - top_level, shadow: "", body: "", grooves: "", marked: "" }
   })
 
   for run in runs(points) {
     edit layer = found[run.level + top_level]
-    layer.shadow += "M{halfway(points, run.from - 1)} {stretch(labels, run.from, run.to)} "
+    layer.shadow += "M{halfway(points, run.from - 1)} {stretch(written, run.from, run.to)} "
     layer.shadow += halfway(points, run.to)
-    layer.body += "M{stretch(labels, run.from - 2, run.to + 2)}"
+    layer.body += "M{stretch(written, run.from - 2, run.to + 2)}"
     for i in run.from - 4..=run.to + 4 {
       if i % 2 == 0 { layer.grooves += groove(points, i, thickness) }
     }
@@ -36,7 +36,7 @@ pub fn layers(outline: [Point], thickness: F64, marked: [Point] = []) -> List<La
 
   for run in runs(marked) {
     around = marked[max(run.from - 2, 0)..min(run.to + 3, marked.size)]
-    found[run.level + top_level].marked += "M{around.map(p => label(p.x, p.y)).join(" ")}"
+    found[run.level + top_level].marked += "M{around.map(p => coordinates(p.x, p.y)).join(" ")}"
   }
 
   found.filter(layer => not layer.body.is_empty())
@@ -68,16 +68,16 @@ fn groove(points: [Point], i: Int, thickness: F64) -> Text {
 fn beside(points: [Point], i: Int, offset: F64) -> Text {
   (before, here, after) = (wrapped(points, i - 1), wrapped(points, i), wrapped(points, i + 1))
   scale = offset / max(before.distance(after), 0.001)
-  label(here.x - (after.y - before.y) * scale, here.y + (after.x - before.x) * scale)
+  coordinates(here.x - (after.y - before.y) * scale, here.y + (after.x - before.x) * scale)
 }
 
 fn halfway(points: [Point], i: Int) -> Text {
   point = wrapped(points, i).toward(wrapped(points, i + 1), 0.5)
-  label(point.x, point.y)
+  coordinates(point.x, point.y)
 }
 
-fn stretch(labels: [Text], from: Int, to: Int) -> Text {
-  List.filled_by(to - from + 1, i => labels[(from + i).floor_mod(labels.size)]).join(" ")
+fn stretch(written: [Text], from: Int, to: Int) -> Text {
+  List.filled_by(to - from + 1, i => written[(from + i).floor_mod(written.size)]).join(" ")
 }
 
-pub fn label(x: F64, y: F64) -> Text { "{x.to_fixed(1)},{y.to_fixed(1)}" }
+pub fn coordinates(x: F64, y: F64) -> Text { "{x.to_fixed(1)},{y.to_fixed(1)}" }

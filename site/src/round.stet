@@ -154,12 +154,12 @@ pub fn Round.switched_to(self, rival: Rival) -> Round {
 }
 
 // Taking back undoes a person's last turn, along with any answer that the page has made to it.
-fn Round.turns_to_undo(self) -> Int {
+fn Round.turns_to_take_back(self) -> Int {
   if @setup.is_page(@game.mover.other()) { 2 } else { 1 }
 }
 
 pub fn Round.can_take_back(self) -> Bool {
-  not @game.is_over() and @turns.size - @turns_to_undo() >= (@practice_from else 0)
+  not @game.is_over() and @turns.size - @turns_to_take_back() >= (@practice_from else 0)
 }
 
 pub fn Round.taken_back(self) -> Round {
@@ -169,7 +169,7 @@ pub fn Round.taken_back(self) -> Round {
   claim result.practice_from == @practice_from
 
   Round {
-    ..@rewound(@turns.size - @turns_to_undo()),
+    ..@rewound(@turns.size - @turns_to_take_back()),
     is_helped: true,
     practice_from: @practice_from,
   }

@@ -43,7 +43,7 @@ fn chances_given(code: Str, rival: Str, side: Side, starter: Str, games: Int) ->
 }
 
 fn judged(before: Game, after: Game) -> Chance {
-  plain_turns = before.turns().filter(turn => turn.lock is none)
+  plain_turns = before.legal_turns().filter(turn => turn.lock is none)
   Chance {
     undecided: before.braid.open_count(),
     is_taken: not model.mover_wins(after),
@@ -85,7 +85,7 @@ test "taking back goes to where the round stood before a person's last turn" (
       round = if round.is_pages_turn() {
         round.answered(seed)
       } else {
-        round.after(round.game.turns()[0])
+        round.after(round.game.legal_turns()[0])
       }
     }
 
@@ -102,7 +102,7 @@ test "taking back goes to where the round stood before a person's last turn" (
       round = round.answered(seed)
     } else {
       earlier.push(round)
-      turns = round.game.turns()
+      turns = round.game.legal_turns()
       round = round.after(turns[rng.below(turns.size)])
     }
   }
@@ -132,7 +132,7 @@ test "however often it's switched, the page plays at the marked strength, and th
         == opponent.choose(before, if marked == :sharp { :sharp } else { :gentle }, seed)
     } else {
       positions.push(before)
-      turns = before.turns()
+      turns = before.legal_turns()
       round = round.after(turns[rng.below(turns.size)])
     }
 

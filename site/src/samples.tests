@@ -22,7 +22,7 @@ pub fn decided(size: BoardSize, roll: Size, ways: [Way]) -> Braid {
 // Most legal turns use the lock, so with this chance it's kept on purpose.
 pub fn random_turn(game: Game, edit rng: random.Rng, keep_lock_chance: F64 = 0.7) -> Turn {
   keeps_lock = rng.chance(keep_lock_chance)
-  turns = game.turns().filter(turn => not keeps_lock or turn.lock is none)
+  turns = game.legal_turns().filter(turn => not keeps_lock or turn.lock is none)
   turns[rng.below(turns.size)]
 }
 

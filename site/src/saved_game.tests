@@ -77,7 +77,7 @@ test "a saved game can't have the page throw away a win that it would have seen"
 
   rival = each(Rival.gentle, Rival.sharp, Rival.friend)
   opening = Round(board_named("2122"), Setup { rival, side: :circle, starter: :rival })
-  turns = opening.game.turns().filter(turn => turn.lock is none)
+  turns = opening.game.legal_turns().filter(turn => turn.lock is none)
   blunders = turns.filter(turn => model.mover_wins(opening.game.after(turn)))
   expect 0 < blunders.size < turns.size
   for turn in turns {
@@ -89,7 +89,8 @@ test "a saved game can't have the page throw away a win that it would have seen"
 test "a saved turn is held to the strength that it was taken at, whichever is marked now" {
   (then, now) = (each(Rival.all), each(Rival.all))
   opening = Round(board_named("2122"), Setup { rival: now, side: :circle, starter: :rival })
-  blunder = opening.game.turns().first_where(turn => model.mover_wins(opening.game.after(turn)))
+  blunder =
+    opening.game.legal_turns().first_where(turn => model.mover_wins(opening.game.after(turn)))
   saved = SavedGame {
     ..SavedGame(opening),
     turns: [blunder else panic("there is one")],

@@ -244,7 +244,7 @@ fn look_back_at_random(width: Int, height: Int, board: Braid, seed: Int) -> Brow
   tab = on_touch_screen(width, height, deal.code(board), [])
   tab.store(:session, "game", json.encode(SavedGame(round)))
   tab.reload()
-  enter(tab, round.game.turns()[rng.below(2)])
+  enter(tab, round.game.legal_turns()[rng.below(2)])
   skip_and_look_back(tab)
   tab
 }

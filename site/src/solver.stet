@@ -3,7 +3,7 @@ import ./braid { Braid, Way }
 import ./fraction
 import ./game { Game, Side, Turn, fewest_for_lock }
 import ./numbering { deciding_adds_a_digit, digit, number_of, numbers_differ, place_value }
-import ./outlook { LockState, Locks, Outlook, Place, most_crossings }
+import ./outlook { LockState, Locks, Outlook, Place, most_searched_crossings }
 
 // Whether the player to move can win, whatever the other does. This is the definition that the
 // search is held to, and is never run.
@@ -22,7 +22,7 @@ pub spec fn is_winning(game: Game, turn: Turn) -> Bool {
 }
 
 pub fn can_win(game: Game) -> Bool {
-  require game.braid.crossings.size <= most_crossings
+  require game.braid.crossings.size <= most_searched_crossings
   claim result == is_won(game)
 
   var search = Search(game)
@@ -37,14 +37,14 @@ pub spec fn is_best(game: Game, turn: Turn) -> Bool {
 }
 
 pub fn best_turn(game: Game) -> Turn? {
-  require not game.is_over() and game.braid.crossings.size <= most_crossings
+  require not game.is_over() and game.braid.crossings.size <= most_searched_crossings
   claim if result is some(turn) { is_best(game, turn) } else { not is_won(game) }
 
-  first_winning(game, game.turns())
+  first_winning(game, game.legal_turns())
 }
 
 pub fn first_winning(game: Game, turns: [Turn]) -> Turn? {
-  require game.braid.crossings.size <= most_crossings
+  require game.braid.crossings.size <= most_searched_crossings
   require every turn in turns { game.allows(turn) }
   claim if result is some(found) { is_winning(game, found) }
   claim if result is none {
@@ -77,7 +77,7 @@ pub fn first_winning(game: Game, turns: [Turn]) -> Turn? {
 // Most cords can be reached by the same turns in many orders, and the page waits while it searches,
 // so none is ever worked out twice.
 type Search { origin: Game, known: List<u32> }
-  claim @origin.braid.crossings.size <= most_crossings
+  claim @origin.braid.crossings.size <= most_searched_crossings
   claim @known.size == place_value(@origin.braid.crossings.size)
   claim every braid: Braid {
     if braid.has_shape_of(@origin.braid)
@@ -100,7 +100,7 @@ spec fn mover_on(braid: Braid, origin: Game) -> Side {
 spec fn tells(found: Outlook, braid: Braid, mover: Side) -> Bool {
   opaque
 
-  require braid.crossings.size <= most_crossings
+  require braid.crossings.size <= most_searched_crossings
 
   every game: Game {
     if game.braid == braid and game.mover == mover { found.wins(lock_state(game)) == is_won(game) }
@@ -108,7 +108,7 @@ spec fn tells(found: Outlook, braid: Braid, mover: Side) -> Bool {
 }
 
 fn lock_state(game: Game) -> LockState {
-  require game.braid.crossings.size <= most_crossings
+  require game.braid.crossings.size <= most_searched_crossings
   claim never panics
 
   LockState {
@@ -223,7 +223,7 @@ fn Search.settled_after(
 }
 
 fn open_ones(braid: Braid) -> Locks {
-  require braid.crossings.size <= most_crossings
+  require braid.crossings.size <= most_searched_crossings
   claim not outlook.has(result, none)
   claim every at: Place {
     outlook.has(result, at) == (at < braid.crossings.size and braid.crossings[at].is_open())
@@ -243,7 +243,7 @@ spec fn wins_by_first(game: Game, count: Int) -> Bool {
 }
 
 spec fn tells_of_first(found: Outlook, braid: Braid, mover: Side, count: Int) -> Bool {
-  require braid.crossings.size <= most_crossings
+  require braid.crossings.size <= most_searched_crossings
 
   every game: Game {
     if game.braid == braid and game.mover == mover {
@@ -273,7 +273,7 @@ proof fn one_more_crossing(
   under: Outlook,
   after: Outlook,
 ) {
-  require at < braid.crossings.size <= most_crossings and braid.crossings[at].is_open()
+  require at < braid.crossings.size <= most_searched_crossings and braid.crossings[at].is_open()
   require are_lockable(lockable, braid, at) and tells_of_first(before, braid, mover, at)
   require tells(over, braid.supposing(at, Way.over), mover.other())
   require tells(under, braid.supposing(at, Way.under), mover.other())
@@ -307,7 +307,8 @@ proof fn wins_by_one_more(game: Game, at: Place) {
 }
 
 proof fn choice_is_right(game: Game, at: Place, way: Way, next: Outlook, lockable: Locks) {
-  require at < game.braid.crossings.size <= most_crossings and game.braid.crossings[at].is_open()
+  require at < game.braid.crossings.size <= most_searched_crossings
+    and game.braid.crossings[at].is_open()
   require tells(next, game.braid.supposing(at, way), game.mover.other())
   require are_lockable(lockable, game.braid, at)
   claim outlook.choice_wins(lock_state(game), at, next, lockable) == wins_by(game, at, way)
@@ -320,6 +321,6 @@ proof fn choice_is_right(game: Game, at: Place, way: Way, next: Outlook, lockabl
 }
 
 proof fn packing_loses_nothing(found: Outlook, braid: Braid, mover: Side) {
-  require braid.crossings.size <= most_crossings and tells(found, braid, mover)
+  require braid.crossings.size <= most_searched_crossings and tells(found, braid, mover)
   claim tells(outlook.unpacked(found.packed()), braid, mover)
 }

@@ -14,12 +14,12 @@ test "on the trefoil's shadow, Circle wins by going against whatever Knot does" 
 test "a lock can win a game that would be lost without it" {
   game = start([2, 3], :knot)
   expect can_win(game)
-  expect first_winning(game, game.turns().filter(turn => turn.lock is none)) is none
+  expect first_winning(game, game.legal_turns().filter(turn => turn.lock is none)) is none
 }
 
 test "the last crossing is given the way that wins" {
   game = start([3], :knot).after(Turn { at: 0, way: :under }).after(Turn { at: 1, way: :under })
-  expect first_winning(game, game.turns()) == Turn { at: 2, way: :under }
+  expect first_winning(game, game.legal_turns()) == Turn { at: 2, way: :under }
 }
 
 test "it agrees with a model that only counts twists" (

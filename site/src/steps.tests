@@ -69,8 +69,8 @@ pub fn opening(tab: BrowserTab, side: Side = :knot) -> Game {
 
 // Takes a turn that the model says wins, and returns the game after any answer to it.
 pub fn play_well(tab: BrowserTab, game: Game) -> Game {
-  turn =
-    game.turns().first_where(it => not model.mover_wins(game.after(it))) else panic("it's lost")
+  turn = game.legal_turns().first_where(it => not model.mover_wins(game.after(it)))
+    else panic("it's lost")
   enter(tab, turn)
   wait(1s)
   next = game.after(turn)
