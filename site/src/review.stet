@@ -21,7 +21,7 @@ pub fn Review.new(round: Round) -> Review {
   claim round.game.winner() == result.loser.other()
 
   // Every position is one that the game passed through.
-  claim result.turns.size == round.turns.size
+  claim result.turns.size == round.history.size
   claim every at, judged in result.turns { is_turn_of(round, at, judged) }
 
   claim every judged in result.turns { is_judged_rightly(judged) }
@@ -43,7 +43,8 @@ pub fn Review.new(round: Round) -> Review {
 
   winner = round.game.winner() else panic("the game isn't over")
   loser = winner.other()
-  turns = List.filled_by(round.turns.size, at => judge(round.game_before(at), round.turns[at]))
+  turns =
+    List.filled_by(round.history.size, at => judge(round.game_before(at), round.history[at].turn))
   lost_at = turns.find_last_where(judged => judged.is_slip() and judged.before.mover == loser)
   proof no_hope_after(round, turns, loser, lost_at else -1)
   Review { turns, loser, lost_at }
@@ -58,8 +59,8 @@ fn judge(before: Game, turn: Turn) -> Judged {
 }
 
 spec fn is_turn_of(round: Round, at: Int, judged: Judged) -> Bool {
-  0 <= at < round.turns.size
-    and judged.turn == round.turns[at]
+  0 <= at < round.history.size
+    and judged.turn == round.history[at].turn
     and round.reached_after(at) == judged.before
 }
 
@@ -79,7 +80,7 @@ spec fn is_judged_rightly(judged: Judged) -> Bool {
 spec fn favors(game: Game, side: Side) -> Bool { is_won(game) == (game.mover == side) }
 
 proof fn no_hope_after(round: Round, turns: [Judged], loser: Side, last_slip: Int) {
-  require turns.size == round.turns.size and -1 <= last_slip < turns.size
+  require turns.size == round.history.size and -1 <= last_slip < turns.size
   require every at, judged in turns { is_turn_of(round, at, judged) }
   require every at in last_slip + 1..turns.size { not is_slip_by(turns[at], loser) }
   require not favors(round.game, loser)

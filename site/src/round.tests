@@ -89,7 +89,7 @@ test "taking back goes to where the round stood before a person's last turn" (
       }
     }
 
-    round = round.practice_before(rng.below(round.turns.size))
+    round = round.practice_before(rng.below(round.history.size))
   }
 
   var earlier = List<Round>()
@@ -124,7 +124,7 @@ test "however often it's switched, the page plays at the marked strength, and th
       expect round.game == before
     } else if round.can_take_back() and rng.chance(0.2) {
       round = round.taken_back()
-      positions.truncate(round.turns.size)
+      positions.truncate(round.history.size)
     } else if round.is_pages_turn() {
       positions.push(before)
       round = round.answered(seed)
@@ -139,7 +139,7 @@ test "however often it's switched, the page plays at the marked strength, and th
     expect round.setup.rival == marked
   }
 
-  expect not round.can_switch() and positions.size == round.turns.size
+  expect not round.can_switch() and positions.size == round.history.size
   for at, position in positions {
     practice = round.practice_before(at)
     expect practice.game == position and practice.setup.rival == marked

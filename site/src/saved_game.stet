@@ -4,7 +4,7 @@ import json { Json }
 import ./braid { Braid }
 import ./deal
 import ./game { Turn }
-import ./round { Round }
+import ./round { PlayedTurn, Round }
 import ./setup { Rival, Setup }
 
 pub data SavedGame {
@@ -22,35 +22,39 @@ pub fn SavedGame.new(round: Round) -> SavedGame {
   SavedGame {
     board: deal.code(round.board),
     setup: round.setup,
-    turns: round.turns,
-    rivals: round.rivals,
+    turns: round.history.map(played => played.turn),
+    rivals: round.history.map(played => played.rival),
     is_helped: round.is_helped,
     practice_from: round.practice_from,
   }
 }
 
-// Older saves name no rival for their turns, since it could only be the setup's.
-fn SavedGame.rival_of_each_turn(self) -> List<Rival> {
+// A save lists its rivals apart from its turns, since older ones have none. Theirs could only be
+// the setup's.
+fn SavedGame.history(self) -> List<PlayedTurn> {
   claim result.size == @turns.size
-  claim every at, rival in result { rival == (@rivals.get(at) else @setup.rival) }
+  claim every at, played in result {
+    played.turn == @turns[at] and played.rival == (@rivals.get(at) else @setup.rival)
+  }
 
-  List.filled_by(@turns.size, at => @rivals.get(at) else @setup.rival)
+  List.filled_by(@turns.size, at => {
+    PlayedTurn { turn: @turns[at], rival: @rivals.get(at) else @setup.rival }
+  })
 }
 
 // Returns none unless it's an unfinished game on this board, and was played fairly.
 pub fn SavedGame.resume(self, board: Braid) -> Round? {
   proved require deal.is_as_promised(board)
   claim if result is some(round) {
-    round.board == board and SavedGame(round) == SavedGame { ..self, rivals: @rival_of_each_turn() }
+    round.board == board
+      and SavedGame(round) == SavedGame { ..self, rivals: @history().map(played => played.rival) }
   }
 
   // A finished game has been counted, so it must never come back.
   claim if result is some(round) { not round.game.is_over() }
 
   if @board != deal.code(board) { return none }
-  rivals = @rival_of_each_turn()
-  round =
-    try Round.replayed(board, @setup, @turns, rivals, @is_helped, practice_from: @practice_from)
+  round = try Round.replayed(board, @setup, @history(), @is_helped, practice_from: @practice_from)
   if round.game.is_over() { none } else { round }
 }
 

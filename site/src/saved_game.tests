@@ -6,6 +6,10 @@ import ./samples { board_named, random_turn }
 
 fn over(at: Int, lock: Int? = none) -> Turn { Turn { at, way: :over, lock } }
 
+fn all_against(rival: Rival, turns: [Turn]) -> List<PlayedTurn> {
+  turns.map(turn => PlayedTurn { turn, rival })
+}
+
 fn between_friends(turns: [Turn]) -> SavedGame {
   SavedGame { ..SavedGame(Round(board_named("313"), Setup { rival: :friend })), turns }
 }
@@ -33,8 +37,7 @@ test "practice comes back as practice, from wherever it began" {
   round = Round.replayed(
     board_named("313"),
     Setup { rival: :friend },
-    [over(0), over(1, lock: 4), over(2)],
-    [:friend, :friend, :friend],
+    all_against(:friend, [over(0), over(1, lock: 4), over(2)]),
     false,
   ) else panic("they're fair")
   practice = round.practice_before(each(0..3)).after(over(6))
@@ -111,7 +114,7 @@ test "resuming the hardest games takes no more than two searches' work" {
     Turn { at: third + 1, way },
   ]
   setup = Setup { side: :circle, rival: :sharp, starter: :rival }
-  round = Round.replayed(board_named(code), setup, turns, List.filled(4, Rival.sharp), false)
+  round = Round.replayed(board_named(code), setup, all_against(:sharp, turns), false)
     else panic("they're fair")
   saved = SavedGame(round.answered(1))
   expect sim.bytes_allocated(() => { _ = saved.resume(round.board) }) < 30_000_000

@@ -8,9 +8,9 @@ import ./words
 pub view Turns() {
   <section class="turns" aria-labelledby="turns">
     <h2 id="turns">"The turns"</h2>
-    if play.round.turns.is_empty() { <p class="muted">"None has been played yet."</p> }
+    if play.round.history.is_empty() { <p class="muted">"None has been played yet."</p> }
     <ol>
-      for at, turn in play.round.turns key at {
+      for at, played in play.round.history key at {
         <li data-side={play.round.setup.mover_at(at).name}>
           if look_back.opened?.turns.get(at) is some(judged) {
             <button
@@ -18,13 +18,13 @@ pub view Turns() {
               aria-current={look_back.picked == at}
               on.click={look_back.pick(at)}
             >
-              <Played at={at} turn={turn}/>
+              <Played at={at} turn={played.turn}/>
               if judged.better is some(better) {
                 <span class="slip"><Icon name={icons.triangle_alert}/>" {words.slip(better)}"</span>
               }
             </button>
           } else {
-            <div class="turn"><Played at={at} turn={turn}/></div>
+            <div class="turn"><Played at={at} turn={played.turn}/></div>
           }
         </li>
       }
