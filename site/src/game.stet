@@ -106,12 +106,7 @@ pub fn Game.after(self, turn: Turn) -> Game {
   claim result.braid.open_count() == @braid.open_count() - 1
   claim result.braid.crossings[turn.at].way == turn.way
 
-  // Nobody's choice is ever changed, and a locked crossing is still there for its owner.
-  claim every at, crossing in @braid.crossings {
-    if not crossing.is_open() or @locked == at { result.braid.crossings[at] == crossing }
-  }
-
-  // Nor is any other crossing touched.
+  // No other crossing is touched, so nobody's choice is changed, and a locked one is still there.
   claim every at, crossing in @braid.crossings {
     at == turn.at or result.braid.crossings[at] == crossing
   }

@@ -47,10 +47,11 @@ test "a hint says when all is lost, and what wins" {
 }
 
 // Copying is what would slow a search down in a browser, and bytes measure that whatever the
-// machine's speed. solver.tests counts the cords that it settles.
+// machine's speed. solver.tests counts the cords that it settles, which depend only on how many
+// crossings are undecided.
 const search_budget = 15_000_000
 
-test "searches that would be slow if they forgot stay short" {
+test "with seven of nine crossings left, searches stay short" {
   (counts, first, second) = each(
     ([2, 1, 1, 3, 2][..], Turn { at: 0, way: :over }, Turn { at: 1, way: :under }),
     ([4, 1, 1, 1, 2][..], Turn { at: 4, way: :over }, Turn { at: 7, way: :over }),
@@ -62,9 +63,7 @@ test "searches that would be slow if they forgot stay short" {
   expect sim.bytes_allocated(() => { _ = choose(game, :sharp, 1) }) < search_budget
 }
 
-// These came top when every position with seven crossings left and both locks unused was searched,
-// on every board. The first is the worst for a hint, and the second for an unlucky order of turns.
-test "the searches that settle the most positions stay short" {
+test "with seven of eleven crossings left, searches stay short" {
   (counts, ways) = each(([2, 4, 1, 4][..], "ou.......uu"), ([2, 4, 1, 2, 2][..], "ou.....oo.."))
   var game = start(counts, :knot)
   for at, letter in ways.bytes {
@@ -95,7 +94,7 @@ fn self_play(counts: [Int], first: Side, skill: Skill, seed: Int) -> Text {
   turns.join(" ")
 }
 
-// These were recorded before the search was made to reach the first turn.
+// These pin the page's choices, so that a change to the search or the odds can't alter them unseen.
 test self_play {
   [3, 1, 3], :knot, :sharp, 1             => "4u 1o 3u2 5o6 2u 6o 7o"
   [2, 1, 2, 2], :circle, :sharp, 2        => "2u 1u 3o 5o6 4u7 6o 7u"

@@ -27,7 +27,7 @@ test findings {
   "222122", :circle, "1o 2o 3u 4u 5o 6o 7u 8o 9o 10u 11u" => (:circle, some(11), "1: 7o, 8: 11o10, 11: 11o")
 }
 
-// The ticket's order, which is written out so that it doesn't depend on the list of turns.
+// The order that README.md gives, written out so that it doesn't depend on the list of legal turns.
 fn best_by_model(game: Game) -> Turn? {
   in_order = game.legal_turns().sorted_by(turn => (turn.lock else -1, turn.at, turn.way != :over))
   in_order.first_where(turn => not model.mover_wins(game.after(turn)))

@@ -104,8 +104,9 @@ test "a saved turn is held to the strength that it was taken at, whichever is ma
     == ((then, now) is (:gentle, :gentle) | (:gentle, :sharp) | (:friend, :friend))
 }
 
-// These are the hardest positions in opponent.tests, with the page to move.
-test "resuming the hardest games takes no more than two searches' work" {
+// Only Sharp's last turn here is late enough to be checked. The limit is twice opponent.tests'
+// budget.
+test "checking a saved turn on a large board takes no more than two searches' work" {
   (code, third, way) = each(("2414", 9, Way.under), ("24122", 7, Way.over))
   turns = [
     over(0),
