@@ -1,5 +1,8 @@
 import test_tabs { BrowserTab, css, open_tab, wait }
-import ./steps { ask_for_hint, decide, decide_all, dial_lines, follow_hints, friends, hint_shown, lock, open_board, open_count }
+import ./steps {
+  ask_for_hint, decide, decide_all, dial_lines, follow_hints, friends, hint_shown, lock, open_board,
+  open_count,
+}
 
 with test_tabs
 

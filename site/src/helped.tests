@@ -1,6 +1,9 @@
 // Which wins the score shows as helped.
 import test_tabs { BrowserTab, css, open_tab, wait }
-import ./steps { ask_for_hint, decide, decide_all, friends, open_board, open_count, opening, play_out_carelessly, play_well, score, win }
+import ./steps {
+  ask_for_hint, decide, decide_all, friends, open_board, open_count, opening, play_out_carelessly,
+  play_well, score, win,
+}
 
 with test_tabs
 

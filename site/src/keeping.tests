@@ -1,7 +1,9 @@
 // Keeping a game through a reload. A page test's Back always loads the page again, so the scripts
 // in test/ cover Back and Forward.
 import test_tabs { BrowserTab, css, open_tab, role, wait }
-import ./steps { decide, dial_lines, friends, listed, lock, open_board, open_count, play_out_carelessly, score }
+import ./steps {
+  decide, dial_lines, friends, listed, lock, open_board, open_count, play_out_carelessly, score,
+}
 
 with test_tabs
 

@@ -1,5 +1,7 @@
 import test_tabs { BrowserTab, css, open_tab, role }
-import ./steps { decide, decide_all, dial_lines, friends, hint_shown, listed, open_count, skip_and_look_back }
+import ./steps {
+  decide, decide_all, dial_lines, friends, hint_shown, listed, open_count, skip_and_look_back,
+}
 
 with test_tabs
 

@@ -1,5 +1,8 @@
 import test_tabs { BrowserTab, css, role, wait }
-import ./steps { decide, decide_all, dial_lines, friends, listed, lock, open_board, pick_turn, play_out_carelessly, skip_and_look_back, slips, summary }
+import ./steps {
+  decide, decide_all, dial_lines, friends, listed, lock, open_board, pick_turn, play_out_carelessly,
+  skip_and_look_back, slips, summary,
+}
 
 with test_tabs
 

@@ -1,6 +1,8 @@
 // Making a turn, and the page's answer to it.
 import test_tabs { css, open_tab, role, wait }
-import ./steps { decide_all, dial_lines, friends, listed, lock, open_board, open_count, play_out_carelessly }
+import ./steps {
+  decide_all, dial_lines, friends, listed, lock, open_board, open_count, play_out_carelessly,
+}
 
 with test_tabs
 

@@ -1,6 +1,10 @@
 // Switching between Gentle and Sharp in the middle of a game.
 import test_tabs { BrowserTab, css, open_tab, role, wait }
-import ./steps { ask_for_hint, decide, dial_lines, friends, hint_shown, listed, lock, open_board, open_count, opening, pick_turn, play_out_carelessly, play_well, reported_turn, score, skip_and_look_back, slips, win }
+import ./steps {
+  ask_for_hint, decide, dial_lines, friends, hint_shown, listed, lock, open_board, open_count,
+  opening, pick_turn, play_out_carelessly, play_well, reported_turn, score, skip_and_look_back,
+  slips, win,
+}
 
 with test_tabs
 

@@ -1,6 +1,9 @@
 // Playing on from a turn of a finished game.
 import test_tabs { BrowserTab, css, open_tab, wait }
-import ./steps { decide, decide_all, dial_lines, follow_hints, friends, listed, lock, open_board, open_count, opening, pick_turn, play_out_carelessly, skip_and_look_back, slips, summary, win }
+import ./steps {
+  decide, decide_all, dial_lines, follow_hints, friends, listed, lock, open_board, open_count,
+  opening, pick_turn, play_out_carelessly, skip_and_look_back, slips, summary, win,
+}
 
 with test_tabs
 

@@ -10,7 +10,10 @@ import ./round { Round }
 import ./samples { random_turn }
 import ./saved_game { SavedGame }
 import ./setup { Setup }
-import ./steps { decide, decide_all, dial_lines, enter, friends, listed, on_touch_screen, open_board, pick_turn, play_out_carelessly, skip_and_look_back }
+import ./steps {
+  decide, decide_all, dial_lines, enter, friends, listed, on_touch_screen, open_board, pick_turn,
+  play_out_carelessly, skip_and_look_back,
+}
 
 with test_tabs
 
